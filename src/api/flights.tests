@@ -1,0 +1,42 @@
+import server/scenarios { kill, start }
+import /src/main { TestFlight, analyst, put_flight, with_server }
+
+with scenarios
+
+test "a flight keeps its local time, can be retimed, and survives a crash" {
+  with_server(() => {
+    expect analyst().get("/flights/A").status() == 404
+    expect put_flight("A").status() == 201
+    expect put_flight("A", TestFlight { departs_at: "2027-03-05T23:30:00-05:00" }).status() == 200
+
+    kill()
+    start([])
+    expect analyst().get("/flights/A").text_at("departs_at") == "2027-03-05T23:30:00-05:00"
+  })
+}
+
+test "a flight that makes no sense is refused" {
+  with_server(() => {
+    for flight in [
+      TestFlight { origin: "lhr" },
+      TestFlight { fares: [] },
+      TestFlight { fares: ["Y", "Y"] },
+      TestFlight { fares: ["Y class"] },
+      TestFlight { departs_at: "2027-03-05" },
+      TestFlight { departs_at: "2027-01-01T00:00:00Z" },
+      TestFlight { departs_at: "2028-12-31T00:00:01Z" },
+    ] {
+      expect put_flight("A", flight).status() == 400
+    }
+
+    expect put_flight("A", TestFlight { departs_at: "2028-12-31T00:00:00Z" }).status() == 201
+  })
+}
+
+test "a fare can be added but not removed" {
+  with_server(() => {
+    expect put_flight("A").status() == 201
+    expect put_flight("A", TestFlight { fares: ["Y", "M", "Q"] }).status() == 200
+    expect put_flight("A").status() == 409
+  })
+}

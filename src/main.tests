@@ -1,0 +1,51 @@
+// These tests run the real server on a simulated network, disk and clock. Each starts just after
+// 09:00 UTC on Monday 2027-03-01. The tests of each route in api/ share the helpers here.
+import json
+import server/scenarios { Reply, TestClient, anonymous, as_user }
+
+pub fn with_server(scene: fn()) {
+  tokens = [
+    "FEED_TOKENS=feed:token-of-feed-for-tests",
+    "ANALYST_TOKENS=ana:token-of-ana-for-tests",
+    "MANAGER_TOKENS=max:token-of-max-for-tests",
+  ]
+  scenarios.run(main, settings: tokens, scene)
+}
+
+fn client(name: Str) -> TestClient {
+  as_user(name).with_header("authorization", "Bearer token-of-{name}-for-tests")
+}
+
+pub fn feed() -> TestClient { client("feed") }
+pub fn analyst() -> TestClient { client("ana") }
+pub fn manager() -> TestClient { client("max") }
+
+pub data TestFlight is json.Json {
+  origin: Text = "LHR",
+  destination: Text = "JFK",
+  on_sale_at: Text = "2027-01-01T00:00:00Z",
+  departs_at: Text = "2027-03-05T12:00:00Z",
+  fares: List<Text> = ["Y", "Q"],
+}
+
+pub fn put_flight(id: Str, flight: TestFlight = TestFlight {}) -> Reply {
+  feed().put("/flights/{id}", json.encode(flight))
+}
+
+test "each role may call only its own routes" with scenarios {
+  with_server(() => {
+    routes: List<(Str, Str, List<Text>)> = [
+      ("PUT", "/flights/A", ["feed"]),
+      ("GET", "/flights/A", ["ana", "max"]),
+    ]
+
+    for (method, path, allowed) in routes {
+      expect anonymous().call(method, path, "").status() == 401
+      expect client("stranger").call(method, path, "").status() == 401
+      for caller in [feed(), analyst(), manager()] {
+        status = caller.call(method, path, "").status()
+        expect status != 401 and (status != 403) == allowed.has(caller.name)
+      }
+    }
+  })
+}

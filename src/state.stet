@@ -1,0 +1,27 @@
+// The stored data, and the rules that every change to it has to keep.
+import server/saved_state { Tx }
+import server/store
+import ./access
+import ./flight { Flight }
+
+pub type State { pub flights: store.Table<Text, Flight> = store.Table() }
+pub State is store.Tables
+
+pub const database = saved_state.Database<State>.new()
+
+pub State is saved_state.Stored {
+  fn rules(before: State, after: State, edit tx: Tx) {
+    State { flights } = after  // A new table won't compile until it's listed here.
+
+    by_feed = tx.role == access.feed_role
+    only_feed = flights.all_changes(before.flights, (_, _, _) => by_feed)
+    tx.guard_rule("only the feed changes flights and bookings", only_feed)
+
+    fares_stay = flights.all_changes(before.flights, (_, was, now) => {
+      earlier = was else return true
+      now is some(later) and earlier.fares.all(fare => later.fares.has(fare))
+    })
+
+    tx.guard_rule("no flight or fare is removed", fares_stay, message: "a fare can't be removed")
+  }
+}

@@ -1,0 +1,24 @@
+// These tests break each rule in `State.rules` on purpose. The routes never do, so nothing else
+// would notice if a rule were weakened or removed.
+import ./samples
+
+// Returns whether the rules let someone with this role make this edit, starting from a State that
+// has the flights A and B.
+fn is_allowed(role: Int, make_edit: fn(edit State)) -> Bool {
+  var before = State {}
+  for id in ["A", "B"] { before.flights.put(id, samples.flight()) }
+  var after = copy before, tx = saved_state.fake_tx("someone", samples.departure, role)
+  make_edit(edit after)
+  saved_state.run_rules(before, after, edit tx)
+  tx.broken_rule is none
+}
+
+test "only the feed changes flights and bookings" {
+  role = each(0..=access.manager_role)
+  is_feed = role == access.feed_role
+  expect is_allowed(role, state => state.flights.put("C", samples.flight())) == is_feed
+}
+
+test "no flight is removed" {
+  expect not is_allowed(access.feed_role, state => state.flights.remove("A"))
+}
