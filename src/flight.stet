@@ -19,3 +19,5 @@ pub data Route { origin: Airport, destination: Airport }
 
 // `utc_offset` is the origin's, in minutes, at the time of departure.
 pub data Flight { route: Route, schedule: Schedule, utc_offset: time.Offset, fares: Fares }
+
+pub fn Flight.has_fare(self, fare: Str) -> Bool { @fares.any(sold => sold == fare) }

@@ -1,11 +1,16 @@
-// The reasons that something from the feed can be refused. The feed is sent the case's name.
-pub type Refusal =
-  | unknown_flight
-  | unknown_fare
-  | before_sales_open  // a booking would be older than the start of its flight's sales
-  | in_the_future
-  | already_booked
-  | not_booked
-  | out_of_order  // it's older than the passenger's last event on that flight
-  | same_flight   // a flight change leads to the flight that it comes from
-  | id_reused     // a different event already has this id
+// The reasons that something from the feed can be refused.
+import error
+
+pub table Refusal   | message: Literal {
+  unknown_flight    | "that flight hasn't been sent"
+  unknown_fare      | "the flight has no such fare"
+  before_sales_open | "a booking can't be older than the start of its flight's sales"
+  in_the_future     | "its time is in the future"
+  already_booked    | "a passenger is already booked on that flight"
+  not_booked        | "a passenger isn't booked on that flight"
+  out_of_order      | "it's older than a passenger's last event on that flight"
+  same_flight       | "a flight change has to lead to another flight"
+  id_reused         | "a different event already has this id"
+}
+
+pub fn Refusal.error(self) -> error.Error { error.conflict("{@message}", code: "{self}") }

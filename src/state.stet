@@ -2,22 +2,28 @@
 import server/saved_state { Tx }
 import server/store
 import ./access
-import ./flight { Flight }
+import ./ledger { Ledger }
 
-pub type State { pub flights: store.Table<Text, Flight> = store.Table() }
+pub type State { pub ledger: Ledger = Ledger() }
 pub State is store.Tables
 
 pub const database = saved_state.Database<State>.new()
 
 pub State is saved_state.Stored {
   fn rules(before: State, after: State, edit tx: Tx) {
-    State { flights } = after  // A new table won't compile until it's listed here.
+    // A new table won't compile until it's listed here.
+    State { ledger: Ledger { flights, seats, events } } = after
 
     by_feed = tx.role == access.feed_role
-    only_feed = flights.all_changes(before.flights, (_, _, _) => by_feed)
+    only_feed = flights.all_changes(before.ledger.flights, (_, _, _) => by_feed)
+      and seats.all_changes(before.ledger.seats, (_, _, _) => by_feed)
+      and events.all_changes(before.ledger.events, (_, _, _) => by_feed)
     tx.guard_rule("only the feed changes flights and bookings", only_feed)
 
-    fares_stay = flights.all_changes(before.flights, (_, was, now) => {
+    events_stay = events.all_old_rows(before.ledger.events, _ => false)
+    tx.guard_rule("no event is edited or removed", events_stay)
+
+    fares_stay = flights.all_changes(before.ledger.flights, (_, was, now) => {
       earlier = was else return true
       now is some(later) and earlier.fares.all(fare => later.fares.has(fare))
     })

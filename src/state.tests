@@ -1,12 +1,12 @@
-// These tests break each rule in `State.rules` on purpose. The routes never do, so nothing else
+// These tests break the rules in `State.rules` on purpose. The routes never do, so nothing else
 // would notice if a rule were weakened or removed.
+import ./flight { Flight }
 import ./samples
 
 // Returns whether the rules let someone with this role make this edit, starting from a State that
 // has the flights A and B.
 fn is_allowed(role: Int, make_edit: fn(edit State)) -> Bool {
-  var before = State {}
-  for id in ["A", "B"] { before.flights.put(id, samples.flight()) }
+  before = State { ledger: samples.ledger() }
   var after = copy before, tx = saved_state.fake_tx("someone", samples.departure, role)
   make_edit(edit after)
   saved_state.run_rules(before, after, edit tx)
@@ -16,9 +16,13 @@ fn is_allowed(role: Int, make_edit: fn(edit State)) -> Bool {
 test "only the feed changes flights and bookings" {
   role = each(0..=access.manager_role)
   is_feed = role == access.feed_role
-  expect is_allowed(role, state => state.flights.put("C", samples.flight())) == is_feed
+  expect is_allowed(role, state => state.ledger.put_flight("C", samples.flight())) == is_feed
+  expect is_allowed(role, state => {
+    _ = state.ledger.record(:booking(samples.booking()), samples.departure)
+  }) == is_feed
 }
 
-test "no flight is removed" {
-  expect not is_allowed(access.feed_role, state => state.flights.remove("A"))
+test "no fare is removed" {
+  fewer_fares = Flight { ..samples.flight(), fares: ["Y"] }
+  expect not is_allowed(access.feed_role, state => state.ledger.put_flight("A", fewer_fares))
 }

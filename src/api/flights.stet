@@ -64,12 +64,12 @@ fn FlightJson.to_flight(self) -> Flight {
 fn put(feed: Feed, request: Request, id: Name, sent: FlightJson) -> Response {
   flight = sent.to_flight()
   database.write(request, feed.caller, (state, _) => {
-    is_new = not state.flights.has(id)
-    state.flights.put(id, flight)
+    is_new = not state.ledger.flights.has(id)
+    state.ledger.put_flight(id, flight) catch refusal { fail refusal.error() }
     http.json_of(if is_new { 201 } else { 200 }, FlightJson.of(flight))
   })
 }
 
 fn show(_: Analyst, id: Name) -> FlightJson {
-  FlightJson.of(error.found(database.state().flights.get(id)))
+  FlightJson.of(error.found(database.state().ledger.flights.get(id)))
 }

@@ -1,0 +1,110 @@
+// Everything that the feed has reported. Only this module can edit it.
+//
+// A method that fails may have made some of its edits, so its caller has to let the failure end the
+// store's change, which discards them.
+import server/store
+import ./event { Event, FlightChange }
+import ./flight { Flight, Name }
+import ./refusal { Refusal }
+import ./seat { Hold, Movement, Seat }
+
+// How far the feed's clock may be ahead of ours.
+const max_clock_skew = 5m
+
+// A flight, a booking and one of that booking's passengers.
+pub type SeatKey = (Text, Text, Text)
+
+pub type Ledger {
+  pub readonly flights: store.Table<Text, Flight> = store.Table(),
+  pub readonly seats: store.Table<SeatKey, Seat, store.OnDisk> = store.Table(),
+  pub readonly events: store.Table<Text, Event, store.OnDisk> = store.Table(),
+}
+
+pub Ledger is store.Tables { may edit }
+
+pub fn Ledger.new() -> Ledger { Ledger {} }
+
+pub fn Ledger.holds_on(self, flight_id: Str) -> List<Hold> {
+  var holds = List<Hold>()
+  for row in @seats.all().under(flight_id) { holds.extend(row.value().holds) }
+  holds
+}
+
+pub fn Ledger.put_flight(edit self, id: Str, flight: Flight) {
+  if @holds_on(id).any(hold => hold.added.at < flight.schedule.on_sale_at) {
+    fail Refusal.before_sales_open
+  }
+
+  @flights.put(id, flight)
+}
+
+// Returns false if the event had been recorded already.
+pub fn Ledger.record(edit self, event: Event, now: Moment) -> Bool {
+  // **Counted once.** An event is remembered, and another with its id changes nothing.
+  claim if succeeds { @events.row(event.id()) == some(event) }
+  claim if (old @events).row(event.id()) is some(earlier) {
+    identical(self, old self) and succeeds == (earlier == event)
+  }
+
+  if @events.get(event.id()) is some(earlier) {
+    if earlier != event { fail Refusal.id_reused }
+    return false
+  }
+
+  // One event with a wrong year would make all of its passengers' later ones out of order.
+  if event.at() > now + max_clock_skew { fail Refusal.in_the_future }
+
+  movement = Movement { at: event.at() }
+  match event {
+    :booking(sent) => @add(sent.flight, sent.booking, sent.passengers, sent.fare, movement)
+    :cancellation(sent) => @remove(sent.flight, sent.booking, sent.passengers, movement)
+    :flight_change(change) => @move(change)
+  }
+
+  @events.insert(event.id(), event)
+  true
+}
+
+fn Ledger.move(edit self, change: FlightChange) {
+  if change.from == change.to { fail Refusal.same_flight }
+
+  movement = Movement { at: change.at, is_change: true }
+  @remove(change.from, change.booking, change.passengers, movement)
+  @add(change.to, change.booking, change.passengers, change.fare, movement)
+}
+
+fn Ledger.add(
+  edit self,
+  flight_id: Str,
+  booking: Str,
+  passengers: [Name],
+  fare: Str,
+  movement: Movement,
+) {
+  flight = @flight_with_fare(flight_id, fare)
+  if movement.at < flight.schedule.on_sale_at { fail Refusal.before_sales_open }
+
+  for passenger in passengers {
+    key: SeatKey = (flight_id, booking, passenger)
+    var seat = @seats.get(key) else Seat()
+    seat.add(fare, movement)
+    @seats.put(key, seat)
+  }
+}
+
+fn Ledger.remove(edit self, flight_id: Str, booking: Str, passengers: [Name], movement: Movement) {
+  if not @flights.has(flight_id) { fail Refusal.unknown_flight }
+
+  for passenger in passengers {
+    key: SeatKey = (flight_id, booking, passenger)
+    var seat = @seats.get(key) else fail Refusal.not_booked
+    seat.remove(movement)
+    @seats.put(key, seat)
+  }
+}
+
+fn Ledger.flight_with_fare(self, flight_id: Str, fare: Str) -> Flight {
+  flight = @flights.get(flight_id) else fail Refusal.unknown_flight
+  if not flight.has_fare(fare) { fail Refusal.unknown_fare }
+  flight
+}

@@ -1,0 +1,75 @@
+import ./event { Booking, Cancellation }
+import ./samples { booking, change, departure }
+
+fn Ledger.send(edit self, event: Event) -> Bool { @record(event, now: departure) }
+
+fn Ledger.fares_held(self, flight_id: Str) -> List<Text> {
+  @holds_on(flight_id).filter(hold => hold.removed is none).map(hold => hold.fare)
+}
+
+fn booked() -> Ledger {
+  var ledger = samples.ledger()
+  expect ledger.send(:booking(booking()))
+  ledger
+}
+
+test "a flight change moves only its own passengers, however often it's sent" {
+  var ledger = booked()
+  expect ledger.send(:flight_change(change()))
+  expect not ledger.send(:flight_change(change()))
+  expect ledger.send(:flight_change(FlightChange { ..change(), id: "again" })) fails :not_booked
+  expect ledger.fares_held("A") == ["Q"] and ledger.fares_held("B") == ["Y"]
+}
+
+test "an old flight change isn't made again after its passenger has moved back" {
+  var ledger = booked()
+  back = FlightChange { ..change(), id: "back", at: change().at + 1h, from: "B", to: "A" }
+  expect ledger.send(:flight_change(change())) and ledger.send(:flight_change(back))
+  expect ledger.send(:flight_change(FlightChange { ..change(), id: "again" })) fails :out_of_order
+}
+
+test "one passenger can cancel one flight of a booking" {
+  var ledger = booked()
+  expect ledger.send(:booking(Booking { ..booking(), id: "return", flight: "B" }))
+  cancellation = Cancellation {
+    id: "canceled",
+    at: departure,
+    booking: "PNR",
+    passengers: ["bo"],
+    flight: "B",
+  }
+
+  expect ledger.send(:cancellation(cancellation))
+  expect ledger.fares_held("A").size == 2 and ledger.fares_held("B").size == 1
+}
+
+test "an event that doesn't fit is refused with its reason" {
+  other = Booking { ..booking(), id: "other", booking: "OTHER" }
+  cases: List<(Event, Refusal)> = [
+    (:booking(Booking { ..other, id: "booked" }), :id_reused),
+    (:booking(Booking { ..other, booking: "PNR" }), :already_booked),
+    (:booking(Booking { ..other, flight: "C" }), :unknown_flight),
+    (:booking(Booking { ..other, fare: "M" }), :unknown_fare),
+    (:booking(Booking { ..other, at: departure - 240h - 1ms }), :before_sales_open),
+    (:booking(Booking { ..other, at: departure + 5m + 1ms }), :in_the_future),
+    (:flight_change(FlightChange { ..change(), to: "A" }), :same_flight),
+    (:flight_change(FlightChange { ..change(), from: "C" }), :unknown_flight),
+    (:flight_change(FlightChange { ..change(), passengers: ["cy"] }), :not_booked),
+  ]
+
+  for (event, reason) in cases {
+    var ledger = booked()
+    _ = ledger.send(event) catch refusal {
+      expect refusal == reason
+      continue
+    }
+
+    panic("it wasn't refused as {reason}")
+  }
+}
+
+test "sales can't be moved to after a booking" {
+  var ledger = booked()
+  ledger.put_flight("A", samples.flight(departure + 120h))
+  expect ledger.put_flight("A", samples.flight(departure + 121h)) fails :before_sales_open
+}
