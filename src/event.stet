@@ -32,6 +32,11 @@ pub data FlightChange {
   fare: Name,
 }
 
+// An event is stored just as the feed sent it.
+pub Booking is Json
+pub Cancellation is Json
+pub FlightChange is Json
+
 pub fn Event.id(self) -> Str {
   match self {
     :booking(booking) => booking.id
@@ -45,5 +50,13 @@ pub fn Event.at(self) -> Moment {
     :booking(booking) => booking.at
     :cancellation(cancellation) => cancellation.at
     :flight_change(change) => change.at
+  }
+}
+
+pub fn Event.passenger_count(self) -> Int {
+  match self {
+    :booking(booking) => booking.passengers.size
+    :cancellation(cancellation) => cancellation.passengers.size
+    :flight_change(change) => change.passengers.size
   }
 }

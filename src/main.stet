@@ -9,11 +9,13 @@ import server/http
 import server/saved_state
 import server/saved_state_disk
 import ./access
+import ./api/feed
 import ./api/flights
 import ./state { database }
 
 fn add_routes(edit router: http.Router<Text>) {
   flights.add_routes(edit router)
+  feed.add_routes(edit router)
   router.health("/healthz", () => true)
 }
 

@@ -2,6 +2,7 @@
 // 09:00 UTC on Monday 2027-03-01. The tests of each route in api/ share the helpers here.
 import json
 import server/scenarios { Reply, TestClient, anonymous, as_user }
+import ./event { Event }
 
 pub fn with_server(scene: fn()) {
   tokens = [
@@ -16,9 +17,9 @@ fn client(name: Str) -> TestClient {
   as_user(name).with_header("authorization", "Bearer token-of-{name}-for-tests")
 }
 
-pub fn feed() -> TestClient { client("feed") }
-pub fn analyst() -> TestClient { client("ana") }
-pub fn manager() -> TestClient { client("max") }
+pub fn as_feed() -> TestClient { client("feed") }
+pub fn as_analyst() -> TestClient { client("ana") }
+pub fn as_manager() -> TestClient { client("max") }
 
 pub data TestFlight is json.Json {
   origin: Text = "LHR",
@@ -29,20 +30,25 @@ pub data TestFlight is json.Json {
 }
 
 pub fn put_flight(id: Str, flight: TestFlight = TestFlight {}) -> Reply {
-  feed().put("/flights/{id}", json.encode(flight))
+  as_feed().put("/flights/{id}", json.encode(flight))
+}
+
+pub fn post_events(events: List<Event>) -> Reply {
+  as_feed().post("/events", json.object().put("events", events).finish())
 }
 
 test "each role may call only its own routes" with scenarios {
   with_server(() => {
     routes: List<(Str, Str, List<Text>)> = [
       ("PUT", "/flights/A", ["feed"]),
+      ("POST", "/events", ["feed"]),
       ("GET", "/flights/A", ["ana", "max"]),
     ]
 
     for (method, path, allowed) in routes {
       expect anonymous().call(method, path, "").status() == 401
       expect client("stranger").call(method, path, "").status() == 401
-      for caller in [feed(), analyst(), manager()] {
+      for caller in [as_feed(), as_analyst(), as_manager()] {
         status = caller.call(method, path, "").status()
         expect status != 401 and (status != 403) == allowed.has(caller.name)
       }

@@ -1,17 +1,17 @@
 import server/scenarios { kill, start }
-import /src/main { TestFlight, analyst, put_flight, with_server }
+import /src/main { TestFlight, as_analyst, put_flight, with_server }
 
 with scenarios
 
 test "a flight keeps its local time, can be retimed, and survives a crash" {
   with_server(() => {
-    expect analyst().get("/flights/A").status() == 404
+    expect as_analyst().get("/flights/A").status() == 404
     expect put_flight("A").status() == 201
     expect put_flight("A", TestFlight { departs_at: "2027-03-05T23:30:00-05:00" }).status() == 200
 
     kill()
     start([])
-    expect analyst().get("/flights/A").text_at("departs_at") == "2027-03-05T23:30:00-05:00"
+    expect as_analyst().get("/flights/A").text_at("departs_at") == "2027-03-05T23:30:00-05:00"
   })
 }
 
