@@ -6,7 +6,7 @@ import server/store
 import ./event { Event, FlightChange }
 import ./flight { Flight, Name }
 import ./refusal { Refusal }
-import ./seat { Hold, Movement, Seat }
+import ./seat { Hold, Movement, Seat, is_added_once, is_removed_once }
 
 // How far the feed's clock may be ahead of ours.
 const max_clock_skew = 5m
@@ -46,6 +46,11 @@ pub fn Ledger.record(edit self, event: Event, now: Moment) -> Bool {
     identical(self, old self) and succeeds == (earlier == event)
   }
 
+  // **Moved once.** A new flight change moves each of its passengers once, and nobody else.
+  claim if succeeds and (old @events).row(event.id()) is none and event is :flight_change(change) {
+    is_moved_once(old self, self, change)
+  }
+
   if @events.get(event.id()) is some(earlier) {
     if earlier != event { fail Refusal.id_reused }
     return false
@@ -66,6 +71,8 @@ pub fn Ledger.record(edit self, event: Event, now: Moment) -> Bool {
 }
 
 fn Ledger.move(edit self, change: FlightChange) {
+  claim if succeeds { is_moved_once(old self, self, change) }
+
   if change.from == change.to { fail Refusal.same_flight }
 
   movement = Movement { at: change.at, is_change: true }
@@ -81,6 +88,16 @@ fn Ledger.add(
   fare: Str,
   movement: Movement,
 ) {
+  claim if succeeds {
+    every key: SeatKey {
+      if is_listed(key, flight_id, booking, passengers) {
+        is_added_once((old self).history(key), @history(key), fare, movement)
+      } else {
+        @history(key) == (old self).history(key)
+      }
+    }
+  }
+
   flight = @flight_with_fare(flight_id, fare)
   if movement.at < flight.schedule.on_sale_at { fail Refusal.before_sales_open }
 
@@ -93,6 +110,16 @@ fn Ledger.add(
 }
 
 fn Ledger.remove(edit self, flight_id: Str, booking: Str, passengers: [Name], movement: Movement) {
+  claim if succeeds {
+    every key: SeatKey {
+      if is_listed(key, flight_id, booking, passengers) {
+        is_removed_once((old self).history(key), @history(key), movement)
+      } else {
+        @history(key) == (old self).history(key)
+      }
+    }
+  }
+
   if not @flights.has(flight_id) { fail Refusal.unknown_flight }
 
   for passenger in passengers {
@@ -107,4 +134,24 @@ fn Ledger.flight_with_fare(self, flight_id: Str, fare: Str) -> Flight {
   flight = @flights.get(flight_id) else fail Refusal.unknown_flight
   if not flight.has_fare(fare) { fail Refusal.unknown_fare }
   flight
+}
+
+spec fn Ledger.history(self, key: SeatKey) -> [Hold] {
+  if @seats.row(key) is some(seat) { seat.holds } else { [] }
+}
+
+spec fn is_listed(key: SeatKey, flight_id: Str, booking: Str, passengers: [Name]) -> Bool {
+  key.0 == flight_id and key.1 == booking and any passenger in passengers { key.2 == passenger }
+}
+
+spec fn is_moved_once(before: Ledger, after: Ledger, change: FlightChange) -> Bool {
+  movement = Movement { at: change.at, is_change: true }
+  every key: SeatKey {
+    leaves = is_listed(key, change.from, change.booking, change.passengers)
+    joins = is_listed(key, change.to, change.booking, change.passengers)
+    (not leaves or is_removed_once(before.history(key), after.history(key), movement))
+      and (not joins
+        or is_added_once(before.history(key), after.history(key), change.fare, movement))
+      and (leaves or joins or after.history(key) == before.history(key))
+  }
 }

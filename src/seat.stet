@@ -23,9 +23,35 @@ pub fn Seat.new() -> Seat { Seat {} }
 
 pub fn Seat.is_held(self) -> Bool { @holds.last() is some(hold) and hold.removed is none }
 
+// The passenger had no seat, and now has one.
+pub spec fn is_added_once(before: [Hold], after: [Hold], fare: Str, movement: Movement) -> Bool {
+  not (before.last() is some(latest) and latest.removed is none)
+    and after.size == before.size + 1
+    and after[..before.size] == before
+    and after[before.size].fare == fare
+    and after[before.size].added == movement
+    and after[before.size].removed is none
+}
+
+// The passenger had a seat, and has now given it up.
+pub spec fn is_removed_once(before: [Hold], after: [Hold], movement: Movement) -> Bool {
+  last = before.size - 1
+  before.size > 0
+    and before[last].removed is none
+    and after.size == before.size
+    and after[..last] == before[..last]
+    and after[last].fare == before[last].fare
+    and after[last].added == before[last].added
+    and after[last].removed == some(movement)
+}
+
 pub fn Seat.add(edit self, fare: Str, movement: Movement) {
   claim succeeds == (old @holds).last_items(1).all(hold => hold.has_ended_by(movement.at))
-  claim @holds == if succeeds { old @holds + [Hold { fare, added: movement }] } else { old @holds }
+  claim if succeeds {
+    is_added_once(old @holds, @holds, fare, movement)
+  } else {
+    @holds == old @holds
+  }
 
   if @holds.last() is some(latest) {
     end = latest.removed else fail Refusal.already_booked
@@ -36,13 +62,9 @@ pub fn Seat.add(edit self, fare: Str, movement: Movement) {
 }
 
 pub fn Seat.remove(edit self, movement: Movement) {
-  spec last = (old @holds).size - 1
-  claim succeeds == ((old self).is_held() and (old @holds)[last].added.at <= movement.at)
-  claim if succeeds {
-    @holds == (old @holds)[..last] + [Hold { ..(old @holds)[last], removed: movement }]
-  } else {
-    @holds == old @holds
-  }
+  claim succeeds
+    == (old @holds).last_items(1).any(hold => hold.removed is none and hold.added.at <= movement.at)
+  claim if succeeds { is_removed_once(old @holds, @holds, movement) } else { @holds == old @holds }
 
   if not @is_held() { fail Refusal.not_booked }
   edit latest = @holds[@holds.size - 1]
