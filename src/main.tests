@@ -43,6 +43,7 @@ test "each role may call only its own routes" with scenarios {
       ("PUT", "/flights/A", ["feed"]),
       ("POST", "/events", ["feed"]),
       ("GET", "/flights/A", ["ana", "max"]),
+      ("GET", "/flights/A/curve", ["ana", "max"]),
     ]
 
     for (method, path, allowed) in routes {

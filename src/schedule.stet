@@ -8,3 +8,33 @@ pub data Schedule { on_sale_at: Moment, departs_at: Moment } where is_valid(on_s
 pub fn is_valid(on_sale_at: Moment, departs_at: Moment) -> Bool {
   0s < departs_at - on_sale_at <= 24h * max_days_on_sale
 }
+
+pub const micros_per_day = 86_400_000_000
+
+// Day n is the 24 hours that end exactly n days before departure, so day 0 is the last.
+pub type Day = Int where 0 <= it <= max_days_on_sale
+
+// What's reported after departure, such as a no-show's cancellation, counts on day 0. So day 0 has
+// the flight's final figures.
+pub fn Schedule.day_of(self, at: Moment) -> Int {
+  max(@departs_at.micros() - at.micros(), 0) / micros_per_day
+}
+
+pub fn Schedule.first_day(self) -> Day { @day_of(@on_sale_at) }
+
+pub fn Schedule.end_of(self, day: Day) -> Moment { @departs_at - 24h * day }
+
+// Whether the flight was on sale on this day, and the day is over.
+pub fn Schedule.has_completed(self, day: Day, now: Moment) -> Bool {
+  @on_sale_at <= @end_of(day) <= now
+}
+
+// The days of sale that have begun, from the earliest to the latest.
+pub fn Schedule.days_begun(self, now: Moment) -> List<Day> {
+  var days = List<Day>()
+  for day in reverse 0..@first_day() + 1 {
+    if day >= @day_of(now) { days.push(day) }
+  }
+
+  days
+}
