@@ -2,7 +2,13 @@
 import json { Json }
 import ./flight { Name }
 
-pub type Event = booking(Booking) | cancellation(Cancellation) | flight_change(FlightChange)
+pub type Event =
+  | booking(Booking)
+  | cancellation(Cancellation)
+  | flight_change(FlightChange)
+  | fare_opened(FareEvent)
+  | fare_closed(FareEvent)
+
 pub Event is Json { tag = :member("type") }
 
 // Each passenger's name or number within their booking.
@@ -32,16 +38,20 @@ pub data FlightChange {
   fare: Name,
 }
 
+pub data FareEvent { id: Name, at: Moment, flight: Name, fare: Name }
+
 // An event is stored just as the feed sent it.
 pub Booking is Json
 pub Cancellation is Json
 pub FlightChange is Json
+pub FareEvent is Json
 
 pub fn Event.id(self) -> Str {
   match self {
     :booking(booking) => booking.id
     :cancellation(cancellation) => cancellation.id
     :flight_change(change) => change.id
+    :fare_opened(change) | :fare_closed(change) => change.id
   }
 }
 
@@ -50,6 +60,7 @@ pub fn Event.at(self) -> Moment {
     :booking(booking) => booking.at
     :cancellation(cancellation) => cancellation.at
     :flight_change(change) => change.at
+    :fare_opened(change) | :fare_closed(change) => change.at
   }
 }
 
@@ -58,5 +69,6 @@ pub fn Event.passenger_count(self) -> Int {
     :booking(booking) => booking.passengers.size
     :cancellation(cancellation) => cancellation.passengers.size
     :flight_change(change) => change.passengers.size
+    :fare_opened(_) | :fare_closed(_) => 0
   }
 }

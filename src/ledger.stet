@@ -3,9 +3,11 @@
 // A method that fails may have made some of its edits, so its caller has to let the failure end the
 // store's change, which discards them.
 import server/store
-import ./event { Event, FlightChange }
+import ./availability { Closure, FareChange }
+import ./event { Event, FareEvent, FlightChange }
 import ./flight { Flight, Name }
 import ./refusal { Refusal }
+import ./schedule { Schedule }
 import ./seat { Hold, Movement, Seat, is_added_once, is_removed_once }
 
 // How far the feed's clock may be ahead of ours.
@@ -17,6 +19,8 @@ pub type SeatKey = (Text, Text, Text)
 pub type Ledger {
   pub readonly flights: store.Table<Text, Flight> = store.Table(),
   pub readonly seats: store.Table<SeatKey, Seat, store.OnDisk> = store.Table(),
+  // Whether a fare was open from a moment on, by flight, fare and moment.
+  pub readonly fare_changes: store.Table<(Text, Text, Moment), Bool, store.OnDisk> = store.Table(),
   pub readonly events: store.Table<Text, Event, store.OnDisk> = store.Table(),
 }
 
@@ -28,6 +32,12 @@ pub fn Ledger.holds_on(self, flight_id: Str) -> List<Hold> {
   var holds = List<Hold>()
   for row in @seats.all().under(flight_id) { holds.extend(row.value().holds) }
   holds
+}
+
+pub fn Ledger.closures(self, flight_id: Str, fare: Str, schedule: Schedule) -> List<Closure> {
+  rows = @fare_changes.all().under((flight_id, fare))
+  changes = rows.map(row => FareChange { at: row.key().2, is_open: row.value() })
+  availability.closures(changes, schedule)
 }
 
 pub fn Ledger.put_flight(edit self, id: Str, flight: Flight) {
@@ -64,6 +74,8 @@ pub fn Ledger.record(edit self, event: Event, now: Moment) -> Bool {
     :booking(sent) => @add(sent.flight, sent.booking, sent.passengers, sent.fare, movement)
     :cancellation(sent) => @remove(sent.flight, sent.booking, sent.passengers, movement)
     :flight_change(change) => @move(change)
+    :fare_opened(sent) => @set_fare(sent, is_open: true)
+    :fare_closed(sent) => @set_fare(sent, is_open: false)
   }
 
   @events.insert(event.id(), event)
@@ -128,6 +140,11 @@ fn Ledger.remove(edit self, flight_id: Str, booking: Str, passengers: [Name], mo
     seat.remove(movement)
     @seats.put(key, seat)
   }
+}
+
+fn Ledger.set_fare(edit self, sent: FareEvent, is_open: Bool) {
+  _ = @flight_with_fare(sent.flight, sent.fare)
+  @fare_changes.put((sent.flight, sent.fare, sent.at), is_open)
 }
 
 fn Ledger.flight_with_fare(self, flight_id: Str, fare: Str) -> Flight {

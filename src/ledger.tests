@@ -73,3 +73,18 @@ test "sales can't be moved to after a booking" {
   ledger.put_flight("A", samples.flight(departure + 120h))
   expect ledger.put_flight("A", samples.flight(departure + 121h)) fails :before_sales_open
 }
+
+test "a fare's changes may arrive in any order, and of two at one instant the later sent stands" {
+  var ledger = samples.ledger()
+  sample = FareEvent { id: "1", at: departure - 10h, flight: "A", fare: "Q" }
+  expect ledger.send(:fare_closed(sample))
+  expect ledger.send(:fare_opened(FareEvent { ..sample, id: "2" }))
+  expect ledger.send(:fare_closed(FareEvent { ..sample, id: "3", at: departure - 30h }))
+  expect not ledger.send(:fare_closed(sample))
+
+  schedule = samples.flight().schedule
+  expect ledger.closures("A", "Q", schedule)
+    == [Closure { from: departure - 30h, until: departure - 10h }]
+  expect ledger.closures("A", "Y", schedule) == [] and ledger.closures("B", "Q", schedule) == []
+  expect ledger.send(:fare_closed(FareEvent { ..sample, id: "4", fare: "M" })) fails :unknown_fare
+}

@@ -12,11 +12,12 @@ pub const database = saved_state.Database<State>.new()
 pub State is saved_state.Stored {
   fn rules(before: State, after: State, edit tx: Tx) {
     // A new table won't compile until it's listed here.
-    State { ledger: Ledger { flights, seats, events } } = after
+    State { ledger: Ledger { flights, seats, fare_changes, events } } = after
 
     by_feed = tx.role == access.feed_role
     only_feed = flights.all_changes(before.ledger.flights, (_, _, _) => by_feed)
       and seats.all_changes(before.ledger.seats, (_, _, _) => by_feed)
+      and fare_changes.all_changes(before.ledger.fare_changes, (_, _, _) => by_feed)
       and events.all_changes(before.ledger.events, (_, _, _) => by_feed)
     tx.guard_rule("only the feed changes flights and bookings", only_feed)
 
