@@ -12,6 +12,7 @@ pub const manager_role = 3
 
 // A higher role includes the lower ones, so a manager is an Analyst too.
 pub type Analyst = verbs.HasRole<Text, analyst_role>
+pub type Manager = verbs.HasRole<Text, manager_role>
 
 // The feed's role isn't included in any other, since no person may change what was booked.
 pub check Feed { pub caller: SignedIn<Text> }

@@ -1,4 +1,5 @@
 // One departure, and the fares that are sold on it.
+import json { Json }
 import time
 import ./schedule { Schedule }
 
@@ -15,9 +16,15 @@ pub type Airport = Text
 pub type Fares = List<Name>
   where 1 <= it.size <= 52 and Set.of(it).size == it.size, "must be 1 to 52 different fares"
 
-pub data Route { origin: Airport, destination: Airport }
+pub data Route is Json { origin: Airport, destination: Airport }
 
 // `utc_offset` is the origin's, in minutes, at the time of departure.
 pub data Flight { route: Route, schedule: Schedule, utc_offset: time.Offset, fares: Fares }
 
 pub fn Flight.has_fare(self, fare: Str) -> Bool { @fares.any(sold => sold == fare) }
+
+// The date and the hour of departure are those at the origin.
+pub fn Flight.local_date(self) -> time.Date { time.date(@local_clock()) }
+pub fn Flight.local_hour(self) -> time.Hour { time.time_of_day(@local_clock()).hour }
+
+fn Flight.local_clock(self) -> Moment { @schedule.departs_at + 1m * @utc_offset }

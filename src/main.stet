@@ -11,12 +11,14 @@ import server/saved_state_disk
 import ./access
 import ./api/feed
 import ./api/flights
+import ./api/groups
 import ./api/reports
 import ./state { database }
 
 fn add_routes(edit router: http.Router<Text>) {
   flights.add_routes(edit router)
   feed.add_routes(edit router)
+  groups.add_routes(edit router)
   reports.add_routes(edit router)
   router.health("/healthz", () => true)
 }

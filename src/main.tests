@@ -42,6 +42,12 @@ test "each role may call only its own routes" with scenarios {
     routes: List<(Str, Str, List<Text>)> = [
       ("PUT", "/flights/A", ["feed"]),
       ("POST", "/events", ["feed"]),
+      ("PUT", "/groups/g", ["max"]),
+      ("DELETE", "/groups/g", ["max"]),
+      ("PUT", "/holidays/h", ["max"]),
+      ("DELETE", "/holidays/h", ["max"]),
+      ("GET", "/groups", ["ana", "max"]),
+      ("GET", "/holidays", ["ana", "max"]),
       ("GET", "/flights/A", ["ana", "max"]),
       ("GET", "/flights/A/curve", ["ana", "max"]),
     ]

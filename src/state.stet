@@ -2,9 +2,19 @@
 import server/saved_state { Tx }
 import server/store
 import ./access
+import ./group { Group, Holiday }
 import ./ledger { Ledger }
 
-pub type State { pub ledger: Ledger = Ledger() }
+// These are listed without pages, and every report looks through them.
+const max_groups = 2000
+const max_holidays = 200
+
+pub type State {
+  pub ledger: Ledger = Ledger(),
+  pub groups: store.Table<Text, Group> = store.Table(),
+  pub holidays: store.Table<Text, Holiday> = store.Table(),
+}
+
 pub State is store.Tables
 
 pub const database = saved_state.Database<State>.new()
@@ -12,7 +22,7 @@ pub const database = saved_state.Database<State>.new()
 pub State is saved_state.Stored {
   fn rules(before: State, after: State, edit tx: Tx) {
     // A new table won't compile until it's listed here.
-    State { ledger: Ledger { flights, seats, fare_changes, events } } = after
+    State { ledger: Ledger { flights, seats, fare_changes, events }, groups, holidays } = after
 
     by_feed = tx.role == access.feed_role
     only_feed = flights.all_changes(before.ledger.flights, (_, _, _) => by_feed)
@@ -30,5 +40,17 @@ pub State is saved_state.Stored {
     })
 
     tx.guard_rule("no flight or fare is removed", fares_stay, message: "a fare can't be removed")
+
+    by_manager = tx.role == access.manager_role
+    only_managers = groups.all_changes(before.groups, (_, _, _) => by_manager)
+      and holidays.all_changes(before.holidays, (_, _, _) => by_manager)
+    tx.guard_rule("only a manager changes groups and holidays", only_managers)
+
+    within_quota = groups.size() <= max_groups and holidays.size() <= max_holidays
+    tx.guard_rule(
+      "groups and holidays have quotas",
+      within_quota,
+      message: "there are too many groups or holidays",
+    )
   }
 }

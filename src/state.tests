@@ -26,3 +26,24 @@ test "no fare is removed" {
   fewer_fares = Flight { ..samples.flight(), fares: ["Y"] }
   expect not is_allowed(access.feed_role, state => state.ledger.put_flight("A", fewer_fares))
 }
+
+test "only a manager changes groups and holidays" {
+  role = each(0..=access.manager_role)
+  is_manager = role == access.manager_role
+  group = Group { routes: [samples.flight().route] }
+  expect is_allowed(role, state => state.groups.put("g", group)) == is_manager
+  expect is_allowed(role, state => state.holidays.put("h", Holiday { periods: [] })) == is_manager
+}
+
+test "groups and holidays have quotas" {
+  extra = each(0, 1)
+  (group, holiday) = (Group { routes: [samples.flight().route] }, Holiday { periods: [] })
+  expect is_allowed(
+    access.manager_role,
+    state => for i in 0..2000 + extra { state.groups.put("{i}", group) },
+  ) == (extra == 0)
+  expect is_allowed(
+    access.manager_role,
+    state => for i in 0..200 + extra { state.holidays.put("{i}", holiday) },
+  ) == (extra == 0)
+}

@@ -1,0 +1,50 @@
+// Comparison groups and holidays, by which managers say which flights are alike.
+import json { Json }
+import time
+import ./flight { Airport, Flight, Route }
+
+pub type Weekday = mon | tue | wed | thu | fri | sat | sun
+
+pub fn weekday_of(flight: Flight) -> Weekday { Weekday.all[flight.local_date().weekday() - 1] }
+
+// Dates of departure, including both ends.
+pub data Period is Json { first: time.Date, last: time.Date }
+  where first <= last, "can't end before it starts"
+
+fn Period.has(self, flight: Flight) -> Bool { @first <= flight.local_date() <= @last }
+
+pub type Routes = List<Route>
+  where 1 <= it.size <= 50 and Set.of(it).size == it.size, "must be 1 to 50 different routes"
+
+pub type Periods = List<Period> where it.size <= 100
+pub type FlightCount = Int where 1 <= it <= 200
+pub type Percent = Int where 0 <= it <= 100
+
+// An empty list of weekdays, hours or periods allows them all.
+pub data Group is Json {
+  routes: Routes,
+  weekdays: List<Weekday> = [],
+  hours: List<time.Hour> = [],
+  periods: Periods = [],
+  min_flights: FlightCount = 1,     // With fewer to go by, there's no estimate or pace.
+  max_flights: FlightCount = 52,    // Only this many are used, those that depart nearest in time.
+  tolerance_percent: Percent = 10,  // A flight is on pace while it's within either tolerance.
+  tolerance_bookings: u16 = 2,
+} where min_flights <= max_flights, "min_flights can't be more than max_flights"
+
+pub fn Group.has(self, flight: Flight) -> Bool {
+  @routes.has(flight.route)
+    and (@weekdays.is_empty() or @weekdays.has(weekday_of(flight)))
+    and (@hours.is_empty() or @hours.has(flight.local_hour()))
+    and (@periods.is_empty() or @periods.any(period => period.has(flight)))
+}
+
+// A holiday has a period for each year. If it lists airports, it's only for flights to or from
+// those.
+pub data Holiday is Json { periods: Periods, airports: List<Airport> = [] }
+
+pub fn Holiday.has(self, flight: Flight) -> Bool {
+  Route { origin, destination } = flight.route
+  (@airports.is_empty() or @airports.has(origin) or @airports.has(destination))
+    and @periods.any(period => period.has(flight))
+}
