@@ -11,7 +11,10 @@ pub fn weekday_of(flight: Flight) -> Weekday { Weekday.all[flight.local_date().w
 pub data Period is Json { first: time.Date, last: time.Date }
   where first <= last, "can't end before it starts"
 
-fn Period.has(self, flight: Flight) -> Bool { @first <= flight.local_date() <= @last }
+fn departs_during(flight: Flight, periods: [Period]) -> Bool {
+  date = flight.local_date()
+  periods.any(period => period.first <= date <= period.last)
+}
 
 pub type Routes = List<Route>
   where 1 <= it.size <= 50 and Set.of(it).size == it.size, "must be 1 to 50 different routes"
@@ -36,7 +39,7 @@ pub fn Group.has(self, flight: Flight) -> Bool {
   @routes.has(flight.route)
     and (@weekdays.is_empty() or @weekdays.has(weekday_of(flight)))
     and (@hours.is_empty() or @hours.has(flight.local_hour()))
-    and (@periods.is_empty() or @periods.any(period => period.has(flight)))
+    and (@periods.is_empty() or departs_during(flight, @periods))
 }
 
 // A holiday has a period for each year. If it lists airports, it's only for flights to or from
@@ -46,5 +49,5 @@ pub data Holiday is Json { periods: Periods, airports: List<Airport> = [] }
 pub fn Holiday.has(self, flight: Flight) -> Bool {
   Route { origin, destination } = flight.route
   (@airports.is_empty() or @airports.has(origin) or @airports.has(destination))
-    and @periods.any(period => period.has(flight))
+    and departs_during(flight, @periods)
 }

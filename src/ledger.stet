@@ -16,8 +16,17 @@ const max_clock_skew = 5m
 // A flight, a booking and one of that booking's passengers.
 pub type SeatKey = (Text, Text, Text)
 
+pub data FlightIndexes { route: store.Index<(Text, Text, Moment)> }
+
+pub FlightIndexes is store.Indexes<Text, Flight> {
+  fn add_keys(edit self, _id: Text, flight: Flight) {
+    @route.add((flight.route.origin, flight.route.destination, flight.schedule.departs_at))
+  }
+}
+
+// The tables that grow with every event are kept on disk.
 pub type Ledger {
-  pub readonly flights: store.Table<Text, Flight> = store.Table(),
+  pub readonly flights: store.Table<Text, Flight, store.InMemory, FlightIndexes> = store.Table(),
   pub readonly seats: store.Table<SeatKey, Seat, store.OnDisk> = store.Table(),
   // Whether a fare was open from a moment on, by flight, fare and moment.
   pub readonly fare_changes: store.Table<(Text, Text, Moment), Bool, store.OnDisk> = store.Table(),

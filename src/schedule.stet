@@ -38,3 +38,8 @@ pub fn Schedule.days_begun(self, now: Moment) -> List<Day> {
 
   days
 }
+
+// The time to departure, rounded up to whole days. It's also the latest day that's over.
+pub fn Schedule.days_left(self, now: Moment) -> Int {
+  max(@departs_at.micros() - now.micros(), 0).ceil_div(micros_per_day)
+}

@@ -1,0 +1,60 @@
+import ./flight { Route }
+import ./group { Period }
+import ./samples { departure }
+
+const to_boston = Route { origin: "LHR", destination: "BOS" }
+
+fn flight_on(day: Int) -> Flight { samples.flight(departure + 24h * day) }
+
+// Daily flights to New York and Boston. The ids run from JFK-21 to JFK21, and JFK0 is the sample.
+fn timetable() -> State {
+  var state = State {}
+  for day in -21..=21 {
+    state.ledger.put_flight("JFK{day}", flight_on(day))
+    state.ledger.put_flight("BOS{day}", Flight { ..flight_on(day), route: to_boston })
+  }
+
+  state
+}
+
+fn holiday_on(days: [Int]) -> Holiday {
+  dates = days.map(day => flight_on(day).local_date())
+  Holiday { periods: dates.map(date => Period { first: date, last: date }) }
+}
+
+fn peers(state: State, group_name: Text? = none, now: Moment = departure + 2400h) -> Text {
+  choose(state, "JFK0", flight_on(0), group_name, now).peers.map(peer => peer.0).join(" ")
+}
+
+test "by default, peers have the same route and weekday, and have come at least as far" {
+  state = timetable()
+  expect peers(state) == "JFK-21 JFK-14 JFK-7 JFK7 JFK14 JFK21"
+  expect peers(state, now: departure + 168h) == "JFK-21 JFK-14 JFK-7 JFK7"
+  expect peers(state, now: departure + 167h) == "JFK-21 JFK-14 JFK-7"
+  expect peers(state, now: departure - 200h) == "JFK-21 JFK-14 JFK-7"
+}
+
+test "the first group that has the flight gives its nearest flights, unless another is asked for" {
+  var state = timetable()
+  state.groups.put("boston", Group { routes: [to_boston] })
+  state.groups.put("coast", Group { routes: [flight_on(0).route, to_boston], max_flights: 3 })
+  state.groups.put("weekend", Group {
+    routes: [flight_on(0).route],
+    weekdays: [:fri, :sat],
+    max_flights: 2,
+  })
+
+  expect peers(state) == "BOS-1 JFK-1 BOS0"
+  expect peers(state, "weekend") == "JFK-6 JFK1"
+  expect peers(state, "boston") fails error.Error { status: 409, .. }
+  expect peers(state, "nowhere") fails error.Error { status: 404, .. }
+}
+
+test "holiday flights are compared only with flights of the same holidays" {
+  var state = timetable()
+  state.holidays.put("carnival", holiday_on([-14, 7]))
+  expect peers(state) == "JFK-21 JFK-7 JFK14 JFK21"
+
+  state.holidays.put("fair", holiday_on([-10, 0, 7]))
+  expect peers(state) == "JFK-10"
+}
