@@ -26,7 +26,7 @@ pub fn Schedule.end_of(self, day: Day) -> Moment { @departs_at - 24h * day }
 
 // Whether the flight was on sale on this day, and the day is over.
 pub fn Schedule.has_completed(self, day: Day, now: Moment) -> Bool {
-  @on_sale_at <= @end_of(day) <= now
+  day <= @first_day() and day >= @days_left(now)
 }
 
 // The days of sale that have begun, from the earliest to the latest.
