@@ -16,10 +16,11 @@ const max_clock_skew = 5m
 // A flight, a booking and one of that booking's passengers.
 pub type SeatKey = (Text, Text, Text)
 
-pub data FlightIndexes { route: store.Index<(Text, Text, Moment)> }
+pub data FlightIndexes { departure: store.Index<Moment>, route: store.Index<(Text, Text, Moment)> }
 
 pub FlightIndexes is store.Indexes<Text, Flight> {
   fn add_keys(edit self, _id: Text, flight: Flight) {
+    @departure.add(flight.schedule.departs_at)
     @route.add((flight.route.origin, flight.route.destination, flight.schedule.departs_at))
   }
 }

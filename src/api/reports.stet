@@ -1,16 +1,26 @@
 // The routes that analysts read. Each report is worked out from the ledger when it's asked for, so
 // it's never out of date after a late event or a new departure time.
 import error
+import format { Flat }
 import json { Json }
 import server/http { Request }
 import server/verbs { Verbs }
 import /src/access { Analyst }
+import /src/comparison { Comparison }
 import /src/curve
-import /src/flight { Name }
+import /src/flight { Flight, Name }
+import /src/ledger { Ledger }
+import /src/pace { Pace }
 import /src/state { database }
 
 pub fn add_routes(edit router: http.Router<Text>) {
   router.read("GET /flights/:id/curve", show_curve)
+
+  // These read the bookings of many flights.
+  router.with(http.Options { cpu: 20s }, group => {
+    group.read("GET /flights/:id/pace", show_pace)
+    group.read("GET /pace", list_pace)
+  })
 }
 
 data CurveQuery is http.Query { fare: Name? }
@@ -28,4 +38,85 @@ fn show_curve(_: Analyst, request: Request, id: Name, query: CurveQuery) -> Curv
 
     CurveReport { flight: id, fare: query.fare, days: curve.build(holds, flight.schedule, now) }
   })
+}
+
+// What a flight was compared with.
+data Basis { group: Text?, holidays: List<Text>, flights: List<Text> }
+Basis is Json { writes_null = true }
+
+fn Basis.of(chosen: Comparison) -> Basis {
+  Basis {
+    group: chosen.group_name,
+    holidays: chosen.holidays,
+    flights: chosen.peers.map(peer => peer.0),
+  }
+}
+
+data GroupQuery is http.Query { group: Name? }
+data PaceReport is Json { flight: Text, pace: Flat<Pace>, compared_with: Basis }
+
+fn show_pace(_: Analyst, request: Request, id: Name, query: GroupQuery) -> PaceReport {
+  now = Clock.now()
+  database.read(request, state => {
+    flight = error.found(state.ledger.flights.get(id))
+    chosen = comparison.choose(state, id, flight, query.group, now)
+    judged = pace_of(state.ledger, id, flight, chosen, now)
+    PaceReport { flight: id, pace: Flat(judged), compared_with: Basis.of(chosen) }
+  })
+}
+
+type PageSize = Int where 1 <= it <= 50
+
+data PaceQuery is http.Query {
+  status: pace.Status?,
+  group: Name?,
+  from: Text = "",
+  limit: PageSize = 20,
+}
+
+data PaceLine is Json { flight: Text, departs_at: Moment, pace: Flat<Pace> }
+data PacePage { flights: List<PaceLine>, next: Text? }
+PacePage is Json { writes_null = true }
+
+// Lists the flights that are on sale. `status` is applied to each page once it's been chosen, so
+// that one request never judges more than `limit` flights.
+fn list_pace(_: Analyst, request: Request, query: PaceQuery) -> PacePage {
+  now = Clock.now()
+  database.read(request, state => {
+    only_group = if query.group is some(name) {
+      some(comparison.group_named(state, name))
+    } else {
+      none
+    }
+
+    upcoming = state.ledger.flights.all_by(it => it.departure).after(now)
+    page = upcoming.page<(Text, Flight)>(query.from, query.limit, (id, flight) => {
+      is_left_out =
+        flight.schedule.on_sale_at > now or (only_group is some(group) and not group.has(flight))
+      if is_left_out { none } else { (id, flight) }
+    })
+
+    var lines = List<PaceLine>()
+    for (id, flight) in page.items {
+      chosen = comparison.choose(state, id, flight, query.group, now)
+      judged = pace_of(state.ledger, id, flight, chosen, now)
+      if query.status is some(wanted) and judged.status != wanted { continue }
+      lines.push(PaceLine {
+        flight: id,
+        departs_at: flight.schedule.departs_at,
+        pace: Flat(judged),
+      })
+    }
+
+    PacePage { flights: lines, next: page.next }
+  })
+}
+
+fn pace_of(ledger: Ledger, id: Str, flight: Flight, chosen: Comparison, now: Moment) -> Pace {
+  peers = chosen.peers.map(((peer_id, peer)) => sales_of(ledger, peer_id, peer))
+  pace.judge(sales_of(ledger, id, flight), peers, chosen.group, now)
+}
+
+fn sales_of(ledger: Ledger, id: Str, flight: Flight) -> pace.Sales {
+  pace.Sales { schedule: flight.schedule, holds: ledger.holds_on(id) }
 }

@@ -1,5 +1,7 @@
+import time
 import server/scenarios { wait }
-import /src/main { TestFlight, as_analyst, post_events, put_flight, with_server }
+import /src/event { Booking, Event }
+import /src/main { TestFlight, as_analyst, as_manager, post_events, put_flight, with_server }
 import /src/samples { booking, change }
 
 with scenarios
@@ -34,5 +36,79 @@ test "a curve is counted from the flight's latest departure time" {
 
     days = json.decode<CurveReport>(as_analyst().get("/flights/A/curve").body).days
     expect days.filter(day => day.on_day.net != 0).map(day => day.days_before) == [7]
+  })
+}
+
+// Takes a month, a day and an hour of 2027, as in "02-19T12".
+fn moment(when: Str) -> Moment { time.parse("2027-{when}:00:00Z") else panic("that's a time") }
+
+fn add_flight(id: Str, when: Str) {
+  expect put_flight(id, TestFlight { departs_at: "{moment(when)}" }).status() == 201
+}
+
+fn sell(flight: Str, fare: Str, when: Str, count: Int) {
+  id = "{flight}-{fare}-{when}"
+  passengers = List.filled_by(count, i => Name("p{i}"))
+  expect post_events([
+    :booking(Booking { id, at: moment(when), booking: id, passengers, flight, fare }),
+  ]).status() == 200
+}
+
+// Four Fridays, of which two have flown. Ten days out, the first three had sold 4, 7 and 12.
+fn with_fridays(scene: fn()) {
+  with_server(() => {
+    for (id, when) in [
+      ("feb19", "02-19T12"),
+      ("feb26", "02-26T12"),
+      ("mar05", "03-05T12"),
+      ("mar12", "03-12T12"),
+    ] {
+      add_flight(id, when)
+    }
+
+    sell("feb19", "Q", "02-09T08", 4)
+    sell("feb26", "Q", "02-16T08", 7)
+    sell("feb26", "Y", "02-25T08", 90)
+    sell("mar05", "Y", "02-23T08", 12)
+    scene()
+  })
+}
+
+fn listed(query: Str) -> List<Text> {
+  json.decode<PacePage>(as_analyst().get("/pace?{query}").body).flights.map(line => line.flight)
+}
+
+test "a flight that's ahead falls behind once it passes the day of its peers' rush" {
+  with_fridays(() => {
+    expect as_analyst().get("/flights/mar05/pace").body
+      == `{"flight":"mar05","days_before":5,"net":12,"usual_net":5.500,"flights_compared":2,`
+        + `"status":"ahead","compared_with":{"group":null,"holidays":[],"flights":["feb19","feb26"]}}`
+    wait(96h)
+    expect as_analyst().get("/flights/mar05/pace").text_at("status") == "behind"
+  })
+}
+
+test "flights on sale are listed by departure, and can be paged and filtered" {
+  with_fridays(() => {
+    add_flight("mar06", "03-06T12")
+    expect put_flight("later", TestFlight { on_sale_at: "2027-03-02T00:00:00Z" }).status() == 201
+    expect listed("") == ["mar05", "mar06", "mar12"]
+    expect listed("status=ahead") == ["mar05"] and listed("status=unknown") == ["mar06"]
+    expect listed("from={as_analyst().get("/pace?limit=2").text_at("next")}") == ["mar12"]
+
+    saturdays = `{"routes":[{"origin":"LHR","destination":"JFK"}],"weekdays":["sat"]}`
+    expect as_analyst().get("/pace?group=saturdays").status() == 404
+    expect as_manager().put("/groups/saturdays", saturdays).status() == 201
+    expect listed("group=saturdays") == ["mar06"]
+  })
+}
+
+test "a new holiday changes what's usual at once" {
+  with_fridays(() => {
+    half_term = `{"periods":[{"first":"2027-02-15","last":"2027-02-19"}]}`
+    expect as_manager().put("/holidays/half-term", half_term).status() == 201
+    expect as_analyst().get("/flights/mar05/pace").json_at("usual_net") == "7.000"
+    expect as_analyst().get("/flights/feb19/pace").json_at("compared_with.holidays")
+      == `["half-term"]`
   })
 }
