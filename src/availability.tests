@@ -16,10 +16,12 @@ test "closures are joined, and lie within the flight's sales" {
     change(30, true),
     change(6, false),
   ]
-  expect closures(changes, sixty_hours) == [
+  expect closures(changes, sixty_hours, departure + 5h) == [
     Closure { from: departure - 60h, until: departure - 40h },
     Closure { from: departure - 6h, until: departure },
   ]
+  expect closures(changes, sixty_hours, now: departure - 45h)
+    == [Closure { from: departure - 60h, until: departure - 45h }]
 }
 
 test "closed time agrees with looking at each hour" (sent: List<(HoursBefore, Bool)>) {
@@ -31,6 +33,7 @@ test "closed time agrees with looking at each hour" (sent: List<(HoursBefore, Bo
   }
 
   for day in 0..3 {
-    expect closed_time(closures(changes, sixty_hours), sixty_hours, day) == 1h * closed_hours[day]
+    expect closed_micros(closures(changes, sixty_hours, departure + 5h), sixty_hours, day)
+      == (1h * closed_hours[day]).micros()
   }
 }

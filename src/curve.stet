@@ -1,6 +1,6 @@
 // A flight's recorded bookings, by days before departure. Nothing here is estimated.
 import json { Json }
-import ./schedule { Day, Schedule }
+import ./schedule { Day, Schedule, cutoff }
 import ./seat { Hold }
 
 // Flight changes are among the additions and cancellations, and the last two fields say how many.
@@ -54,12 +54,10 @@ spec fn adds_up(point: Point, holds: [Hold], schedule: Schedule) -> Bool {
     and point.to_date.net == seats_held(holds, schedule, point.days_before)
 }
 
-// How many seats were held exactly this many days before departure, or for day 0, in the end. This
-// doesn't use Schedule's methods, so that a mistake in those makes the proof fail.
+// How many seats were held exactly this many days before departure, or for day 0, in the end.
 pub spec fn seats_held(holds: [Hold], schedule: Schedule, day: Int) -> Int {
-  cutoff = schedule.departs_at.micros() - day * 24 * 60 * 60 * 1_000_000
   holds.count(hold => {
-    (day == 0 or hold.added.at.micros() <= cutoff)
-      and not (hold.removed is some(end) and (day == 0 or end.at.micros() <= cutoff))
+    (day == 0 or hold.added.at.micros() <= cutoff(schedule, day))
+      and not (hold.removed is some(end) and (day == 0 or end.at.micros() <= cutoff(schedule, day)))
   })
 }

@@ -44,10 +44,16 @@ pub fn Ledger.holds_on(self, flight_id: Str) -> List<Hold> {
   holds
 }
 
-pub fn Ledger.closures(self, flight_id: Str, fare: Str, schedule: Schedule) -> List<Closure> {
+pub fn Ledger.closures(
+  self,
+  flight_id: Str,
+  fare: Str,
+  schedule: Schedule,
+  now: Moment,
+) -> List<Closure> {
   rows = @fare_changes.all().under((flight_id, fare))
   changes = rows.map(row => FareChange { at: row.key().2, is_open: row.value() })
-  availability.closures(changes, schedule)
+  availability.closures(changes, schedule, now)
 }
 
 pub fn Ledger.put_flight(edit self, id: Str, flight: Flight) {

@@ -83,8 +83,9 @@ test "a fare's changes may arrive in any order, and of two at one instant the la
   expect not ledger.send(:fare_closed(sample))
 
   schedule = samples.flight().schedule
-  expect ledger.closures("A", "Q", schedule)
+  expect ledger.closures("A", "Q", schedule, departure)
     == [Closure { from: departure - 30h, until: departure - 10h }]
-  expect ledger.closures("A", "Y", schedule) == [] and ledger.closures("B", "Q", schedule) == []
+  expect ledger.closures("A", "Y", schedule, departure) == []
+    and ledger.closures("B", "Q", schedule, departure) == []
   expect ledger.send(:fare_closed(FareEvent { ..sample, id: "4", fare: "M" })) fails :unknown_fare
 }

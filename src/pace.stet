@@ -2,7 +2,7 @@
 import json { Json }
 import ./curve { seats_held }
 import ./group { Group }
-import ./schedule { Day, Schedule }
+import ./schedule { Day, Schedule, has_reached }
 import ./seat { Hold }
 
 pub data Sales { schedule: Schedule, holds: List<Hold> }
@@ -79,12 +79,6 @@ fn status_of(net: Int, total: Int, count: Int, group: Group) -> Status {
   is_tolerated = gap.abs() <= count * group.tolerance_bookings
     or gap.abs() * 100 <= total * group.tolerance_percent
   if is_tolerated { :on_pace } else if gap > 0 { :ahead } else { :behind }
-}
-
-// The flight was on sale exactly this many days before its departure, and that time has come.
-spec fn has_reached(schedule: Schedule, day: Int, now: Moment) -> Bool {
-  cutoff = schedule.departs_at.micros() - day * 24 * 60 * 60 * 1_000_000
-  schedule.on_sale_at.micros() <= cutoff <= now.micros()
 }
 
 spec fn total_held(peers: [Sales], day: Int, now: Moment) -> Int {

@@ -22,8 +22,6 @@ pub fn Schedule.day_of(self, at: Moment) -> Int {
 
 pub fn Schedule.first_day(self) -> Day { @day_of(@on_sale_at) }
 
-pub fn Schedule.end_of(self, day: Day) -> Moment { @departs_at - 24h * day }
-
 // Whether the flight was on sale on this day, and the day is over.
 pub fn Schedule.has_completed(self, day: Day, now: Moment) -> Bool {
   day <= @first_day() and day >= @days_left(now)
@@ -42,4 +40,15 @@ pub fn Schedule.days_begun(self, now: Moment) -> List<Day> {
 // The time to departure, rounded up to whole days. It's also the latest day that's over.
 pub fn Schedule.days_left(self, now: Moment) -> Int {
   max(@departs_at.micros() - now.micros(), 0).ceil_div(micros_per_day)
+}
+
+// The time in microseconds that's exactly this many days before departure. Claims use this and not
+// the methods above, so that a mistake in those makes a proof fail.
+pub spec fn cutoff(schedule: Schedule, day: Int) -> Int {
+  schedule.departs_at.micros() - day * 24 * 60 * 60 * 1_000_000
+}
+
+// The flight was on sale exactly this many days before its departure, and that time has come.
+pub spec fn has_reached(schedule: Schedule, day: Int, now: Moment) -> Bool {
+  schedule.on_sale_at.micros() <= cutoff(schedule, day) <= now.micros()
 }

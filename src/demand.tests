@@ -1,0 +1,54 @@
+import ./samples { departure }
+import ./seat { Movement }
+
+// Times are in hours before the flight's own departure. Day 2 runs from 72 hours to 48.
+fn fare(weeks_later: Int, sold: [Int] = [], closed: [(Int, Int)] = []) -> FareSales {
+  departs_at = departure + 168h * weeks_later
+  FareSales {
+    schedule: samples.flight(departs_at).schedule,
+    holds: sold.map(hours => Hold { fare: "Q", added: Movement { at: departs_at - 1h * hours } }),
+    closures: closed.map(((from, until)) => Closure {
+      from: departs_at - 1h * from,
+      until: departs_at - 1h * until,
+    }),
+  }
+}
+
+// These sold 3 and 2 on day 2.
+fn open_peers() -> List<FareSales> {
+  [fare(-1, sold: [72, 71, 60, 48, 47]), fare(-2, sold: [50, 50, 5])]
+}
+
+test "a closed day gets its open peers' average, and part of a day gets that part" {
+  all_day = estimate(fare(0, closed: [(100, 0)]), open_peers(), 2, 1, departure)
+  expect all_day.on_day == Demand(0, 2.5)
+
+  six_hours = fare(0, sold: [70], closed: [(64, 60), (50, 0)])
+  expect estimate(six_hours, open_peers(), 2, 1, departure) == DayDemand {
+    days_before: 2,
+    status: :filled,
+    closed_seconds: 21_600,
+    open_flights: 2,
+    on_day: Demand(1, 0.625),
+  }
+}
+
+test "an open day gets nothing, however much its peers sold" {
+  day = estimate(fare(0, closed: [(100, 72), (48, 0)]), open_peers(), 2, 1, departure)
+  expect day.status == :open and day.on_day == Demand(0, 0)
+}
+
+test "a peer isn't used if it closed, hasn't finished the day, or went on sale during it" {
+  var late_start = fare(0, sold: [50])
+  late_start.schedule.on_sale_at = departure - 71h
+  peers = [fare(-1, sold: [70], closed: [(50, 49)]), fare(1), late_start]
+  day = estimate(fare(0, closed: [(100, 0)]), peers, 2, 1, departure)
+  expect day.status == :unfilled and day.open_flights == 0
+}
+
+test "a closed day isn't filled before it's over, or from too few flights" {
+  closed = fare(0, sold: [71], closed: [(70, 0)])
+  expect estimate(closed, open_peers(), 2, 1, departure - 49h).status == :pending
+  expect estimate(closed, open_peers(), 2, 3, departure).status == :unfilled
+  expect estimate(closed, open_peers(), 2, 3, departure).on_day.estimated == 1
+}
