@@ -1,5 +1,6 @@
 // Estimates the demand for a fare that went unseen while it was closed. Demand is counted before
 // cancellations, so what's `recorded` here is additions.
+import format { Flat }
 import json { Json }
 import ./availability { Closure, closed_micros, was_closed_on }
 import ./group { FlightCount }
@@ -28,14 +29,16 @@ fn Demand.new(recorded: Int, unseen: Bookings) -> Demand {
   Demand { recorded, unseen, estimated: Bookings.units(recorded * 1000) + unseen }
 }
 
+fn Demand.plus(self, other: Demand) -> Demand {
+  Demand(@recorded + other.recorded, @unseen + other.unseen)
+}
+
 pub fn total(parts: [Demand]) -> Demand {
   claim result.recorded == parts.sum(part => part.recorded)
   claim result.unseen.units == parts.sum(part => part.unseen.units)
 
   var sum = Demand(0, 0)
-  for each_part in parts {
-    sum = Demand(sum.recorded + each_part.recorded, sum.unseen + each_part.unseen)
-  }
+  for part in parts { sum = sum.plus(part) }
 
   sum
 }
@@ -52,7 +55,35 @@ pub data DayDemand is Json {
   on_day: Demand,
 }
 
-pub fn estimate(
+pub data Point { day: Flat<DayDemand>, to_date: Demand }
+
+pub data Curve is Json {
+  fare: Text,
+  total: Demand,
+  unfilled_days: Int,
+  closures: List<Closure>,
+  days: List<Point>,
+}
+
+pub fn build(
+  name: Str,
+  fare: FareSales,
+  peers: [FareSales],
+  min_flights: FlightCount,
+  now: Moment,
+) -> Curve {
+  var days = List<Point>(), to_date = Demand(0, 0)
+  for days_before in fare.schedule.days_begun(now) {
+    day = estimate(fare, peers, days_before, min_flights, now)
+    to_date = to_date.plus(day.on_day)
+    days.push(Point { day: Flat(day), to_date })
+  }
+
+  unfilled_days = days.count(point => point.day.value.status is :unfilled)
+  Curve { fare: name, total: to_date, unfilled_days, closures: fare.closures, days }
+}
+
+fn estimate(
   fare: FareSales,
   peers: [FareSales],
   day: Day,

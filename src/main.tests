@@ -48,6 +48,8 @@ test "each role may call only its own routes" with scenarios {
       ("DELETE", "/holidays/h", ["max"]),
       ("GET", "/groups", ["ana", "max"]),
       ("GET", "/holidays", ["ana", "max"]),
+      ("GET", "/flights/A/demand", ["ana", "max"]),
+      ("GET", "/flights/A/demand/Q", ["ana", "max"]),
       ("GET", "/pace", ["ana", "max"]),
       ("GET", "/flights/A/pace", ["ana", "max"]),
       ("GET", "/flights/A", ["ana", "max"]),

@@ -8,6 +8,7 @@ import server/verbs { Verbs }
 import /src/access { Analyst }
 import /src/comparison { Comparison }
 import /src/curve
+import /src/demand { Demand, FareSales }
 import /src/flight { Flight, Name }
 import /src/ledger { Ledger }
 import /src/pace { Pace }
@@ -20,6 +21,8 @@ pub fn add_routes(edit router: http.Router<Text>) {
   router.with(http.Options { cpu: 20s }, group => {
     group.read("GET /flights/:id/pace", show_pace)
     group.read("GET /pace", list_pace)
+    group.read("GET /flights/:id/demand", show_demand)
+    group.read("GET /flights/:id/demand/:fare", show_fare_demand)
   })
 }
 
@@ -32,7 +35,7 @@ fn show_curve(_: Analyst, request: Request, id: Name, query: CurveQuery) -> Curv
     flight = error.found(state.ledger.flights.get(id))
     var holds = state.ledger.holds_on(id)
     if query.fare is some(fare) {
-      if not flight.has_fare(fare) { fail error.not_found("the flight has no such fare") }
+      check_has_fare(flight, fare)
       holds.retain(hold => hold.fare == fare)
     }
 
@@ -119,4 +122,87 @@ fn pace_of(ledger: Ledger, id: Str, flight: Flight, chosen: Comparison, now: Mom
 
 fn sales_of(ledger: Ledger, id: Str, flight: Flight) -> pace.Sales {
   pace.Sales { schedule: flight.schedule, holds: ledger.holds_on(id) }
+}
+
+data FareTotal { fare: Text, total: Demand, unfilled_days: Int }
+
+data DemandReport is Json {
+  flight: Text,
+  total: Demand,
+  fares: List<FareTotal>,
+  compared_with: Basis,
+}
+
+fn show_demand(_: Analyst, request: Request, id: Name, query: GroupQuery) -> DemandReport {
+  now = Clock.now()
+  database.read(request, state => {
+    flight = error.found(state.ledger.flights.get(id))
+    chosen = comparison.choose(state, id, flight, query.group, now)
+    fares = demand_curves(state.ledger, id, flight, flight.fares, chosen, now).map(built => {
+      FareTotal { fare: built.fare, total: built.total, unfilled_days: built.unfilled_days }
+    })
+
+    total = demand.total(fares.map(fare => fare.total))
+    DemandReport { flight: id, total, fares, compared_with: Basis.of(chosen) }
+  })
+}
+
+data FareReport is Json { flight: Text, curve: Flat<demand.Curve>, compared_with: Basis }
+
+fn show_fare_demand(
+  _: Analyst,
+  request: Request,
+  id: Name,
+  fare: Name,
+  query: GroupQuery,
+) -> FareReport {
+  now = Clock.now()
+  database.read(request, state => {
+    flight = error.found(state.ledger.flights.get(id))
+    check_has_fare(flight, fare)
+    chosen = comparison.choose(state, id, flight, query.group, now)
+    built = demand_curves(state.ledger, id, flight, [fare], chosen, now)[0]
+    FareReport { flight: id, curve: Flat(built), compared_with: Basis.of(chosen) }
+  })
+}
+
+fn check_has_fare(flight: Flight, fare: Str) {
+  if not flight.has_fare(fare) { fail error.not_found("the flight has no such fare") }
+}
+
+// A peer that doesn't sell a fare says nothing about the demand for it, so it's left out.
+fn demand_curves(
+  ledger: Ledger,
+  id: Str,
+  flight: Flight,
+  fares: [Name],
+  chosen: Comparison,
+  now: Moment,
+) -> List<demand.Curve> {
+  own = sales_by_fare(ledger, id, flight, now)
+  peers = chosen.peers.map(((peer_id, peer)) => sales_by_fare(ledger, peer_id, peer, now))
+  fares.map(fare => {
+    sales = own.get(fare) else panic("the flight sells this fare")
+    demand.build(
+      fare,
+      sales,
+      peers.filter_map(peer => copy peer.get(fare)),
+      chosen.group.min_flights,
+      now,
+    )
+  })
+}
+
+fn sales_by_fare(ledger: Ledger, id: Str, flight: Flight, now: Moment) -> Map<Text, FareSales> {
+  holds = ledger.holds_on(id)
+  var sales = Map<Text, FareSales>()
+  for fare in flight.fares {
+    sales[fare] = FareSales {
+      schedule: flight.schedule,
+      holds: holds.filter(hold => hold.fare == fare),
+      closures: ledger.closures(id, fare, flight.schedule, now),
+    }
+  }
+
+  sales
 }
