@@ -1,8 +1,11 @@
 // These tests run the real server on a simulated network, disk and clock. Each starts just after
 // 09:00 UTC on Monday 2027-03-01. The tests of each route in api/ share the helpers here.
 import json
+import server/access_test { Customer }
+import server/request_search
 import server/scenarios { Reply, TestClient, anonymous, as_user }
-import ./event { Event }
+import ./event { Event, FareEvent, FlightChange }
+import ./samples
 
 pub fn with_server(scene: fn()) {
   tokens = [
@@ -62,6 +65,42 @@ test "each role may call only its own routes" with scenarios {
       for caller in [as_feed(), as_analyst(), as_manager()] {
         status = caller.call(method, path, "").status()
         expect status != 401 and (status != 403) == allowed.has(caller.name)
+      }
+    }
+  })
+}
+
+// Gives the search below a working request of each kind to start from.
+fn set_up_airline(name: Str) -> Customer {
+  _ = put_flight("A")
+  _ = put_flight("B", TestFlight { departs_at: "2027-02-26T12:00:00Z" })
+  at = samples.booking().at
+  _ = post_events([:booking(samples.booking())])
+  _ = post_events([:flight_change(FlightChange { ..samples.change(), at })])
+  _ = post_events([:fare_closed(FareEvent { id: "closed", at: at - 100h, flight: "A", fare: "Q" })])
+  _ = as_manager().put("/groups/{name}", `{"routes":[{"origin":"LHR","destination":"JFK"}]}`)
+  _ = as_manager()
+    .put("/holidays/{name}", `{"periods":[{"first":"2027-02-01","last":"2027-03-31"}]}`)
+  _ = as_analyst().get("/flights/A/demand/Q?group={name}")
+  Customer { people: [as_feed(), as_manager(), as_analyst()] }
+}
+
+test "no sequence of requests breaks a rule or gets a 500" (seed: request_search.Seed)
+    with scenarios {
+  request_search.run(with_server, seed, set_up_airline)
+}
+
+test "every report works for flights at the ends of the calendar" with scenarios {
+  with_server(() => {
+    for (on_sale_at, departs_at) in [
+      ("0000-01-01T00:00:00Z", "0000-01-01T00:00:01-23:59"),
+      ("9999-01-01T00:00:00Z", "9999-12-31T23:59:59+23:59"),
+      ("2027-01-01T00:00:00Z", "2027-01-01T00:00:00.000001Z"),
+    ] {
+      id = on_sale_at.first_bytes(4)
+      expect put_flight(id, TestFlight { on_sale_at, departs_at }).status() == 201
+      for report in ["curve", "pace", "demand", "demand/Q"] {
+        expect as_analyst().get("/flights/{id}/{report}").status() == 200
       }
     }
   })

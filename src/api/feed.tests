@@ -1,7 +1,8 @@
 import tasks
 import server/scenarios { power_loss, start }
-import /src/event { Booking, FlightChange }
-import /src/main { as_feed, post_events, put_flight, with_server }
+import /src/event { Booking, Cancellation, FlightChange }
+import /src/flight { Name }
+import /src/main { as_analyst, as_feed, post_events, put_flight, with_server }
 import /src/samples { booking, change }
 
 with scenarios
@@ -65,5 +66,81 @@ test "a malformed or oversized batch gets 400" {
     crowd = Booking { ..booking(), passengers: List.filled_by(1000, i => "p{i}") }
     expect post_events(List.filled(6, Event.booking(crowd))).status() == 400
     expect post_events(List.filled(1001, Event.booking(booking()))).status() == 400
+  })
+}
+
+fn net_bookings(flight: Str) -> Int {
+  curve = as_analyst().get("/flights/{flight}/curve")
+  curve.int_at("days.{curve.int_at("days.size") - 1}.to_date.net")
+}
+
+test "whatever fails, a flight change is whole, is kept once acknowledged, and is made once" {
+  set_time_limit(120s)
+  with_flights(() => {
+    expect post_events([:booking(booking())]).status() == 200
+    reply = simulate(() => post_events([:flight_change(move())]))
+
+    expect net_bookings("A") + net_bookings("B") == 2
+    if reply.end is :status(200) { expect net_bookings("B") == 1 }
+
+    expect post_events([:flight_change(move())]).status() == 200
+    expect net_bookings("A") == 1 and net_bookings("B") == 1
+  })
+}
+
+table Leg | id: Str | other: Str {
+  a       | "A"     | "B"
+  b       | "B"     | "A"
+}
+
+table Party | names: Str {
+  ann       | "ann"
+  bo        | "bo"
+  both      | "ann bo"
+}
+
+type Action = book | cancel | change_flight
+data Step { action: Action, leg: Leg, party: Party, is_sent_twice: Bool }
+type Steps = List<Step> where it.size <= 16
+
+fn Step.event(self, id: Name) -> Event {
+  (at, flight, passengers) = (booking().at, @leg.id, @party.names.words().map(name => Name(name)))
+  match @action {
+    :book => :booking(Booking { ..booking(), id, flight, passengers })
+    :cancel => :cancellation(Cancellation { id, at, booking: "PNR", flight, passengers })
+    :change_flight =>
+      :flight_change(FlightChange { ..change(), id, at, from: flight, to: @leg.other, passengers })
+  }
+}
+
+test "the server agrees with a plain list of who is on which flight" (steps: Steps) {
+  with_flights(() => {
+    var aboard = List<(Text, Text)>()
+    for index, step in steps {
+      var next = copy aboard, is_valid = true
+      for name in step.party.names.words() {
+        if step.action is not :book {
+          leaving: (Text, Text) = (step.leg.id, name)
+          is_valid = is_valid and next.has(leaving)
+          next.retain(entry => entry != leaving)
+        }
+
+        if step.action is not :cancel {
+          joining: (Text, Text) =
+            (if step.action is :book { step.leg.id } else { step.leg.other }, name)
+          is_valid = is_valid and not next.has(joining)
+          next.push(joining)
+        }
+      }
+
+      if is_valid { aboard = next }
+      for _ in 0..if step.is_sent_twice { 2 } else { 1 } {
+        expect post_events([step.event("e{index}")]).status() == if is_valid { 200 } else { 409 }
+      }
+
+      for leg in Leg.all {
+        expect net_bookings(leg.id) == aboard.count(entry => entry.0 == leg.id)
+      }
+    }
   })
 }
