@@ -24,3 +24,21 @@ The spec leaves these open. Each says what the service does until the owner deci
 5. Demand is added only while a fare was closed, and only from flights on which it stayed open.
 6. Flights are compared only at the same number of days before departure.
 7. Only the feed changes flights and bookings, and only managers change groups and holidays.
+
+## Other rules
+- A flight has to be sent before its events. It has 1 to 52 fares, and is on sale for at most 730 days.
+- A flight that's sent again can't drop a fare, or start its sales after one of its bookings. All its
+  figures are then counted from the new departure time.
+- A passenger is known by their booking and their name or number in it.
+- One passenger's events on one flight have to arrive in order of time. Others may come in any order.
+- An event can't be dated more than five minutes ahead, nor a booking before its flight is on sale.
+- A booking, cancellation or change that's dated after departure counts on day 0.
+- A booking is recorded even if its fare was closed, since the feed says that it happened.
+- A change of fare on one flight is sent as a cancellation and a booking.
+- A fare is open from the start of sales until it's closed. If it's opened and closed at the same
+  instant, the event that arrives later stands.
+- A flight isn't compared with flights that have more days left than it has.
+- A flight isn't used to fill a day unless it has that fare and was on sale for all of that day.
+- A holiday flight that's in no group is compared across all weekdays.
+- Asking for a group that the flight isn't in gets 409.
+- There can be 2,000 groups of up to 50 routes, and 200 holidays. Each has up to 100 periods.

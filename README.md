@@ -2,3 +2,119 @@
 
 An HTTP service that totals an airline's booking events by days before departure, and estimates the
 demand that went unseen while a fare was closed.
+
+## Running it
+Build it with `stet build`, and give it a list of `name:token` pairs, separated by commas, for each
+role. Use random tokens of at least 16 bytes, and don't repeat a name or a token across the lists.
+
+    export FEED=$(openssl rand -hex 16) ANALYST=$(openssl rand -hex 16) MANAGER=$(openssl rand -hex 16)
+    FEED_TOKENS=feed:$FEED ANALYST_TOKENS=ana:$ANALYST MANAGER_TOKENS=max:$MANAGER tmp/main &
+
+It listens on `HOST` and `PORT` (127.0.0.1:8080), and keeps its data in the folder `DATA` (data).
+If it's called by a domain name, list that in `HOSTS`.
+
+Here the fare Q sells two seats on one Friday's flight, and closes early on the next:
+
+    for day in 04 11; do
+      curl -X PUT 127.0.0.1:8080/flights/XX1-dec$day -H "Authorization: Bearer $FEED" --json '{
+        "origin": "LHR", "destination": "JFK", "fares": ["Y", "Q"],
+        "on_sale_at": "2026-11-01T00:00:00Z", "departs_at": "2026-12-'$day'T12:00:00+00:00"}'
+    done
+    curl 127.0.0.1:8080/events -H "Authorization: Bearer $FEED" --json '{"events": [
+      {"type": "booking", "id": "e1", "at": "2026-12-01T09:00:00Z", "flight": "XX1-dec04",
+       "fare": "Q", "booking": "K7P2QX", "passengers": ["1", "2"]},
+      {"type": "fare_closed", "id": "e2", "at": "2026-12-02T00:00:00Z", "flight": "XX1-dec11",
+       "fare": "Q"}]}'
+    curl 127.0.0.1:8080/flights/XX1-dec11/demand -H "Authorization: Bearer $ANALYST"
+
+The last reply has `"total":{"recorded":0,"unseen":2.000,"estimated":2.000}`.
+
+## Routes
+Managers can also call the analysts' routes. An error is `{"error": code, "message": …}`, with a
+`field` if one is at fault. Ids and names are 1 to 64 letters, digits, hyphens or underscores.
+
+| Role | Route | What it does |
+|-|-|-|
+| Feed | `PUT /flights/:id` | Adds or replaces one departure. Write `departs_at` in the origin's local time, with its offset |
+| Feed | `POST /events` | Records a batch of events |
+| Analyst | `GET /flights/:id` | The flight |
+| Analyst | `GET /flights/:id/curve?fare=` | Additions, cancellations and net bookings, on each day and to date |
+| Analyst | `GET /flights/:id/demand?group=` | Recorded, unseen and estimated demand for each fare |
+| Analyst | `GET /flights/:id/demand/:fare?group=` | The same for one fare, day by day, with its closures |
+| Analyst | `GET /flights/:id/pace?group=` | `ahead`, `on_pace`, `behind` or `unknown` |
+| Analyst | `GET /pace?status=&group=&limit=&from=` | The pace of the flights on sale, by departure |
+| Analyst | `GET /groups`, `GET /holidays` | What managers have defined |
+| Manager | `PUT` or `DELETE /groups/:id` and `/holidays/:id` | Defines or removes one |
+| Anyone | `GET /healthz` | Whether the service is ready |
+
+Every query parameter is optional. `/pace` judges `limit` flights a page (20, or up to 50), and
+shows those with `status`. So a page may be empty: pass its `next` as `from` until that's null.
+
+### Events
+Each event has a `type`, an `id` of its own and the time it happened, `at`.
+
+| `type` | Other fields |
+|-|-|
+| `booking` | `booking`, `passengers`, `flight`, `fare` |
+| `cancellation` | `booking`, `passengers`, `flight` |
+| `flight_change` | `booking`, `passengers`, `from`, `to`, and the `fare` on the new flight |
+| `fare_opened`, `fare_closed` | `flight`, `fare` |
+
+A batch has at most 1,000 events, 5,000 passengers and 1 MiB, and is safe to send again. If one of
+its events is refused, none is saved, and a 409 says which and why ([the codes](src/refusal.stet)).
+
+### Groups and holidays
+
+    curl -X PUT 127.0.0.1:8080/groups/weekend -H "Authorization: Bearer $MANAGER" --json '{
+      "routes": [{"origin": "LHR", "destination": "JFK"}], "weekdays": ["fri", "sat"]}'
+    curl -X PUT 127.0.0.1:8080/holidays/thanksgiving -H "Authorization: Bearer $MANAGER" --json '{
+      "airports": ["JFK"], "periods": [{"first": "2026-11-25", "last": "2026-11-29"},
+                                       {"first": "2027-11-24", "last": "2027-11-28"}]}'
+
+| A group's optional fields | Default | Meaning |
+|-|-|-|
+| `weekdays`, `hours`, `periods` | all | The local weekdays, hours and dates on which its flights depart |
+| `max_flights` | 52 | A flight is compared with this many, up to 200, that depart nearest to it |
+| `min_flights` | 1 | With fewer to go by, there's no estimate or pace |
+| `tolerance_percent`, `tolerance_bookings` | 10, 2 | A flight is on pace while it's within either of these |
+
+Unless `?group=` names one, a flight uses the first group by name that has it, or else the flights
+on its route and weekday. In any group, it's compared only with flights that depart during the same
+holidays as it does, or like it during none. A holiday without `airports` applies everywhere.
+
+## The figures
+- **Day n** is the 24 hours that end exactly n days before departure. Day 0 is the last.
+- **A flight change** is a cancellation on one flight and an addition on another. A curve's
+  `moved_out` and `moved_in` say how many of each were changes.
+- **Pace** compares net bookings at the end of the flight's latest whole day with the other flights'
+  average on the same day before their own departures.
+- **Unseen demand** on a day is the average additions of the flights on which the fare was open all
+  of that day, times the part of the day for which it was closed. Estimated demand is recorded
+  additions plus that. A closed day gets nothing while it's `pending` (not over yet), or if it's
+  `unfilled` (too few flights stayed open). So an estimate with `unfilled_days` is likely to be low.
+
+## What's proved
+- On every day of a curve, net bookings are additions minus cancellations, and net bookings to date
+  are the number of seats that were held then.
+- A passenger of a booking never holds two seats on one flight at once.
+- A flight change that's accepted takes each of its passengers off one flight once, puts them on the
+  other once, and changes nobody else's seat.
+- An event whose id is already recorded changes nothing.
+- Every estimate is its recorded figure plus its unseen one, and is never below the recorded one. A
+  day's recorded figure is just its additions.
+- A day gets unseen demand only if one of the fare's closures overlaps it, and enough other flights
+  had none on the same day before their departures. It gets no more than their average additions
+  that day, rounded to thousandths.
+- Pace counts a flight and the others on the same day before departure, which all of them have
+  reached. It's ahead only if it's above their average, and behind only if it's below.
+
+The proofs trust the store's library. Those about reports start from the seats, closures and flights
+that they're given.
+
+**Only tested:** reading those from the store, working out closures, choosing comparable flights,
+the exact size of an estimate and its running totals, the average and tolerances of a pace, that
+valid events are accepted, that a batch is saved whole through crashes and races, and who may call
+each route.
+
+**Checked on every write:** only the feed changes flights and bookings, only managers change groups
+and holidays, and no event, flight or fare is removed.
