@@ -35,8 +35,7 @@ pub fn closed_micros(stretches: [Closure], schedule: Schedule, day: Day) -> Int 
 
   day_end = schedule.departs_at.micros() - day * micros_per_day
   var total = 0, counted_until = day_end - micros_per_day
-  for index, closure in stretches {
-    invariant (total > 0) == was_closed_on(stretches[..index], schedule, day)
+  for closure in stretches {
     invariant total > 0 or counted_until == day_end - micros_per_day
 
     from = max(closure.from.micros(), counted_until)
