@@ -32,6 +32,8 @@ The spec leaves these open. Each says what the service does until the owner deci
 - A passenger is known by their booking and their name or number in it.
 - One passenger's events on one flight have to arrive in order of time. Others may come in any order.
 - An event can't be dated more than five minutes ahead, nor a booking before its flight is on sale.
+- A booking, cancellation or change that's dated ahead counts at once, so a report may list its day
+  a few minutes early.
 - A booking, cancellation or change that's dated after departure counts on day 0.
 - A booking is recorded even if its fare was closed, since the feed says that it happened.
 - A change of fare on one flight is sent as a cancellation and a booking.

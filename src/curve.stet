@@ -11,7 +11,8 @@ pub data Point is Json { days_before: Day, is_complete: Bool, on_day: Tally, to_
 pub fn build(holds: [Hold], schedule: Schedule, now: Moment) -> List<Point> {
   claim every point in result { adds_up(point, holds, schedule) }
 
-  schedule.days_begun(now).map(day => point_on(day, holds, schedule, now))
+  days = schedule.days_begun(seat.reported_until(holds, now))
+  days.map(day => point_on(day, holds, schedule, now))
 }
 
 fn point_on(day: Day, holds: [Hold], schedule: Schedule, now: Moment) -> Point {

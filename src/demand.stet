@@ -73,7 +73,7 @@ pub fn build(
   now: Moment,
 ) -> Curve {
   var days = List<Point>(), to_date = Demand(0, 0)
-  for days_before in fare.schedule.days_begun(now) {
+  for days_before in fare.schedule.days_begun(seat.reported_until(fare.holds, now)) {
     day = estimate(fare, peers, days_before, min_flights, now)
     to_date = to_date.plus(day.on_day)
     days.push(Point { day: Flat(day), to_date })

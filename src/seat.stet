@@ -19,6 +19,14 @@ pub Seat is store.Row
 
 pub fn Hold.has_ended_by(self, at: Moment) -> Bool { @removed is some(end) and end.at <= at }
 
+// The time that a report on these holds has to reach. It's `now`, unless the feed's clock is ahead
+// of ours and has dated a movement later.
+pub fn reported_until(holds: [Hold], now: Moment) -> Moment {
+  var latest = now
+  for hold in holds { latest = max(latest, hold.removed?.at else hold.added.at) }
+  latest
+}
+
 pub fn Seat.new() -> Seat { Seat {} }
 
 pub fn Seat.is_held(self) -> Bool { @holds.last() is some(hold) and hold.removed is none }

@@ -1,6 +1,6 @@
 import time
 import server/scenarios { wait }
-import /src/event { Booking, FareEvent, Event }
+import /src/event { Booking, Event, FareEvent, FlightChange }
 import /src/main { TestFlight, as_analyst, as_manager, post_events, put_flight, with_server }
 import /src/samples { booking, change }
 
@@ -151,5 +151,23 @@ test "days on which no peer sold the fare are reported as unfilled" {
 
     cheap = as_analyst().get("/flights/mar05/demand/Q")
     expect cheap.json_at("total.unseen") == "4.000" and cheap.int_at("unfilled_days") == 2
+  })
+}
+
+test "an event from a clock that's ahead counts at once, even on a day that has yet to begin" {
+  with_server(() => {
+    // A's day 3 begins at 09:02, two minutes from now. B is in the middle of its day 4.
+    expect put_flight("A", TestFlight { departs_at: "2027-03-05T09:02:00Z" }).status() == 201
+    expect put_flight("B").status() == 201
+    at = moment("03-01T09") + 4m
+    expect post_events([
+      :booking(Booking { ..booking(), flight: "B" }),
+      :flight_change(FlightChange { ..change(), at, from: "B", to: "A" }),
+    ]).status() == 200
+
+    expect latest_point("/flights/B/curve").to_date.net == 1
+    expect latest_point("/flights/A/curve").to_date.net == 1
+    expect as_analyst().get("/flights/A/demand").int_at("total.recorded") == 1
+    expect as_analyst().get("/flights/A/pace").int_at("days_before") == 5
   })
 }
