@@ -40,6 +40,7 @@ The spec leaves these open. Each says what the service does until the owner deci
 - A fare is open from the start of sales until it's closed. If it's opened and closed at the same
   instant, the event that arrives later stands.
 - A flight isn't compared with flights that have more days left than it has.
+- Of flights that depart equally near to it, the earlier is chosen, and then the first by id.
 - A flight isn't used to fill a day unless it has that fare and was on sale for all of that day.
 - A holiday flight that's in no group is compared across all weekdays.
 - Asking for a group that the flight isn't in gets 409.

@@ -103,10 +103,16 @@ fn nearest(
         on_route.from((origin, destination, departs_at)).through((origin, destination, latest))
       }
 
+      // Don't stop among flights that depart together, since the sort below chooses between them.
       enough = found.size + group.max_flights
       for row in walk {
-        if is_alike(row.key(), row.value()) { found.push((row.key(), row.value())) }
-        if found.size == enough { break }
+        other = row.value()
+        if found.get(enough - 1) is some((_, last))
+            and last.schedule.departs_at != other.schedule.departs_at {
+          break
+        }
+
+        if is_alike(row.key(), other) { found.push((row.key(), other)) }
       }
     }
   }

@@ -58,3 +58,10 @@ test "holiday flights are compared only with flights of the same holidays" {
   state.holidays.put("fair", holiday_on([-10, 0, 7]))
   expect peers(state) == "JFK-10"
 }
+
+test "of peers that are equally near, the earlier is chosen, and then the first by id" {
+  var state = timetable()
+  for id in ["extra1", "extra2"] { state.ledger.put_flight(id, flight_on(-1)) }
+  state.groups.put("pair", Group { routes: [flight_on(0).route], max_flights: 2 })
+  expect peers(state) == "JFK-1 extra1"
+}
