@@ -1,13 +1,15 @@
 // Draws a small airline, sends it to the server, and checks the reports against model.tests. Each
 // value comes from a short list, so that flights are often alike, and times often tie.
+import format { Flat }
 import json
 import random { Rng }
 import time
-import server/scenarios { wait }
-import ./model { Airline }
-import /src/flight { Airport, Fares, Flight, Route }
+import server/scenarios { power_loss, start, wait }
+import ./model { Airline, Pace }
+import /src/event { Booking, Cancellation, Event, FlightChange }
+import /src/flight { Airport, Fares, Flight, Name, Route }
 import /src/group { Group, Holiday, Period, Weekday }
-import /src/main { TestFlight, as_analyst, as_manager, put_flight, with_server }
+import /src/main { TestFlight, as_analyst, as_manager, post_events, put_flight, with_server }
 import /src/schedule { Schedule }
 
 with scenarios
@@ -39,8 +41,8 @@ fn draw_flight(edit rng: Rng) -> Flight {
 
 fn draw_periods(edit rng: Rng) -> List<Period> {
   List.filled_by(rng.between(1, 2), _ => {
-    start = first_noon + 24h * (7 * rng.between(-2, 1) + rng.below(2))
-    Period { first: time.date(start), last: time.date(start + 24h * pick(edit rng, [0, 1, 7])) }
+    first = first_noon + 24h * (7 * rng.between(-2, 1) + rng.below(2))
+    Period { first: time.date(first), last: time.date(first + 24h * pick(edit rng, [0, 1, 7])) }
   })
 }
 
@@ -65,6 +67,64 @@ fn draw_holiday(edit rng: Rng) -> Holiday {
   Holiday { periods: draw_periods(edit rng), airports: rng.sample(airports, rng.below(2)) }
 }
 
+// A time from `earliest` to a little after departure, which is often at or beside a day's end.
+// Returns none if the server wouldn't take such a time yet.
+fn draw_time(edit rng: Rng, flight: Flight, earliest: Moment) -> Moment? {
+  latest = min(flight.schedule.departs_at + 12h, Clock.now() + 4m)
+  if latest < earliest { return none }
+  steps = rng.between(0, (latest - earliest).micros() / 6h.micros())
+  at = earliest + 6h * steps + pick(edit rng, [0s, 0s, 1us, -1us, 17m])
+  max(earliest, min(at, latest))
+}
+
+// A booking, and then changes and a cancellation for some of its passengers.
+fn draw_journey(edit rng: Rng, airline: Airline, booking: Name) -> List<Event> {
+  var events = List<Event>(), passengers: List<Name> = ["ann", "bo", "cy", "di"]
+  var aboard: (Name, Moment)? = none
+  for leg in 0..pick(edit rng, [1, 1, 2, 3]) {
+    to = Name(pick(edit rng, airline.flights.keys()))
+    if aboard?.0 == to { continue }
+    flight = airline.flight(to)
+    on_sale_at = flight.schedule.on_sale_at
+    at = draw_time(edit rng, flight, max(on_sale_at, aboard?.1 else on_sale_at)) else continue
+    id = Name("{booking}-{leg}")
+    fare = pick(edit rng, flight.fares)
+    passengers = rng.sample(passengers, rng.between(1, passengers.size))
+    events.push(match aboard {
+      none => :booking(Booking { id, at, booking, passengers, flight: to, fare })
+      some((from, _)) =>
+        :flight_change(FlightChange { id, at, booking, passengers, from, to, fare })
+    })
+
+    aboard = (to, at)
+  }
+
+  (flight, since) = aboard else return events
+  if rng.chance(0.3) and draw_time(edit rng, airline.flight(flight), since) is some(at) {
+    passengers = rng.sample(passengers, rng.between(1, passengers.size))
+    events.push(:cancellation(Cancellation {
+      id: "{booking}-end",
+      at,
+      booking,
+      passengers,
+      flight,
+    }))
+  }
+
+  events
+}
+
+fn send_events(edit airline: Airline, edit rng: Rng, round: Int) {
+  var events = List<Event>()
+  for number in 0..25 {
+    events += draw_journey(edit rng, airline, "B{round}-{number}")
+  }
+
+  // The earlier ones are sent again too, which should change nothing.
+  airline.events += events
+  expect post_events(airline.events).int_at("recorded") == events.size
+}
+
 fn send_flight(edit airline: Airline, id: Str, flight: Flight) {
   reply = put_flight(id, TestFlight {
     origin: flight.route.origin,
@@ -76,6 +136,13 @@ fn send_flight(edit airline: Airline, id: Str, flight: Flight) {
 
   expect reply.status() == if airline.flights.has(id) { 200 } else { 201 }
   airline.flights[id] = flight
+}
+
+fn retime_a_flight(edit airline: Airline, edit rng: Rng) {
+  id = pick(edit rng, airline.flights.keys())
+  var flight = airline.flight(id)
+  flight.schedule.departs_at += pick(edit rng, [-24h, -6h, 6h, 24h])
+  send_flight(edit airline, id, flight)
 }
 
 // Defines or replaces some groups and holidays.
@@ -108,11 +175,50 @@ fn check_comparisons(airline: Airline, id: Str, group: Text?) {
     expect as_analyst().get("{path}/{report}?{query}").json_at("compared_with")
       == json.encode(chosen.basis)
   }
+
+  expect json.decode<Pace>(as_analyst().get("{path}/pace?{query}").body)
+    == airline.pace(id, chosen, Clock.now())
+}
+
+fn check_curve(airline: Airline, id: Str, fare: Text?) {
+  expect as_analyst().get("/flights/{id}/curve?fare={fare else ""}").json_at("days")
+    == json.encode(airline.curve(id, fare, Clock.now()))
+}
+
+data PaceLine { flight: Text, departs_at: Moment, pace: Flat<Pace> }
+data PacePage is json.Json { flights: List<PaceLine>, next: Text? }
+
+fn check_pace_pages(airline: Airline, group: Text?, status: Str) {
+  now = Clock.now()
+  var expected = List<PaceLine>()
+  for id, flight in airline.flights {
+    Schedule { on_sale_at, departs_at } = flight.schedule
+    if not (on_sale_at <= now < departs_at) { continue }
+    pace = airline.pace(id, airline.compare(id, group, now) else continue, now)
+    if status == "" or status == pace.status {
+      expected.push(PaceLine { flight: id, departs_at, pace: Flat(pace) })
+    }
+  }
+
+  var listed = List<PaceLine>(), from = ""
+  loop {
+    reply = as_analyst().get("/pace?limit=2&group={group else ""}&status={status}&from={from}")
+    page = json.decode<PacePage>(reply.body)
+    listed += page.flights
+    from = page.next else break
+  }
+
+  expect listed == expected.sorted_by(line => (line.departs_at, line.flight[..]))
 }
 
 fn check_reports(airline: Airline, edit rng: Rng) {
   group = if rng.chance(0.3) { rng.choice(airline.groups.keys()) } else { none }
-  for id, _ in airline.flights { check_comparisons(airline, id, group) }
+  check_pace_pages(airline, group, pick(edit rng, ["", "", "ahead", "behind", "unknown"]))
+  for id, flight in airline.flights {
+    fare: Text? = if rng.chance(0.5) { pick(edit rng, flight.fares) } else { none }
+    check_curve(airline, id, fare)
+    check_comparisons(airline, id, group)
+  }
 }
 
 test "the reports on a drawn airline agree with a plain model" (seed: u64) {
@@ -123,10 +229,19 @@ test "the reports on a drawn airline agree with a plain model" (seed: u64) {
       send_flight(edit airline, "F{number}", draw_flight(edit rng))
     }
 
-    for _ in 0..2 {
+    // Stop just short of the hours at which days end, so that an event may be dated on the next.
+    wait(first_noon - 2m - Clock.now())
+    for round in 0..2 {
+      wait(6h * rng.below(5))
       manage(edit airline, edit rng)
+      send_events(edit airline, edit rng, round)
+      if round == 1 {
+        retime_a_flight(edit airline, edit rng)
+        power_loss()
+        start([])
+      }
+
       check_reports(airline, edit rng)
-      wait(6h * rng.below(8))
     }
   })
 }

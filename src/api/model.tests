@@ -1,7 +1,9 @@
 // A slow, plain account of what the reports should say, written from README.md and NOTES.md. It
 // shares the service's records but none of its functions, so that one slip can't change both.
+import format { Flat }
 import json { Json }
 import time
+import /src/event { Event }
 import /src/flight { Flight }
 import /src/group { Group, Holiday, Period, Weekday }
 
@@ -10,6 +12,7 @@ pub data Airline {
   flights: Map<Text, Flight> = Map(),
   groups: Map<Text, Group> = Map(),
   holidays: Map<Text, Holiday> = Map(),
+  events: List<Event> = [],
 }
 
 pub fn Airline.flight(self, id: Str) -> Flight { @flights.get(id) else panic("it was sent") }
@@ -86,4 +89,126 @@ pub fn Airline.compare(self, id: Str, wanted: Text?, now: Moment) -> Comparison?
   peers.sort_by(peer => (peer.0 - flight.schedule.departs_at).micros().abs())
   flights = peers.first_items(group.max_flights).sorted().map(peer => peer.1)
   Comparison { group, basis: Basis { group: chosen?.key, holidays, flights } }
+}
+
+// The day on which something that happens at this time is counted.
+fn day_of(flight: Flight, at: Moment) -> Int {
+  var day = 0
+  while at <= day_end(flight, day + 1) { day += 1 }
+  day
+}
+
+// One passenger joining or leaving a flight.
+data Move { day: Int, fare: Text, joins: Bool, is_change: Bool }
+
+fn Airline.moves(self, id: Str, only_fare: Text?) -> List<Move> {
+  var moves = List<Move>(), fares = Map<Text, Text>()
+  for event in @events {
+    (at, booking, passengers) = match event {
+      :booking(sent) if sent.flight == id => (sent.at, sent.booking, sent.passengers)
+      :cancellation(sent) if sent.flight == id => (sent.at, sent.booking, sent.passengers)
+      :flight_change(sent) if sent.from == id or sent.to == id =>
+        (sent.at, sent.booking, sent.passengers)
+      else => continue
+    }
+
+    new_fare: Text? = match event {
+      :booking(sent) => sent.fare
+      :flight_change(sent) if sent.to == id => sent.fare
+      else => none
+    }
+
+    for passenger in passengers {
+      who = "{booking} {passenger}"
+      if new_fare is some(fare) { fares[who] = fare }
+      moves.push(Move {
+        day: day_of(@flight(id), at),
+        fare: fares.get(who) else panic("they joined first"),
+        joins: new_fare is not none,
+        is_change: event is :flight_change(_),
+      })
+    }
+  }
+
+  moves.filter(move => only_fare is none or only_fare == move.fare)
+}
+
+// From the first day of sale to today, or to the day of a move that's dated later.
+fn listed_days(flight: Flight, moves: [Move], now: Moment) -> List<Int> {
+  days = List.filled_by(day_of(flight, flight.schedule.on_sale_at) + 1, day => Int(day)).reversed()
+  days.filter(day => day >= day_of(flight, now) or moves.any(move => day >= move.day))
+}
+
+data Tally { additions: Int, cancellations: Int, net: Int, moved_in: Int, moved_out: Int }
+pub data Point is Json { days_before: Int, is_complete: Bool, on_day: Tally, to_date: Tally }
+
+fn tally(moves: [Move]) -> Tally {
+  Tally {
+    additions: moves.count(move => move.joins),
+    cancellations: moves.count(move => not move.joins),
+    net: moves.sum(move => if move.joins { 1 } else { -1 }),
+    moved_in: moves.count(move => move.joins and move.is_change),
+    moved_out: moves.count(move => not move.joins and move.is_change),
+  }
+}
+
+pub fn Airline.curve(self, id: Str, fare: Text?, now: Moment) -> List<Point> {
+  moves = @moves(id, fare)
+  listed_days(@flight(id), moves, now).map(day => Point {
+    days_before: day,
+    is_complete: day_end(@flight(id), day) <= now,
+    on_day: tally(moves.filter(move => move.day == day)),
+    to_date: tally(moves.filter(move => move.day >= day)),
+  })
+}
+
+pub type Amount = Decimal(3)
+
+pub data Pace {
+  days_before: Int,
+  net: Int,
+  usual_net: Amount?,
+  flights_compared: Int,
+  status: Text,
+}
+
+pub Pace is Json { writes_null = true }
+
+// Returns none if the flight wasn't on sale by the end of that day.
+fn Airline.net_on(self, id: Str, day: Int) -> Int? {
+  if day_end(@flight(id), day) < @flight(id).schedule.on_sale_at { return none }
+  tally(@moves(id, none).filter(move => move.day >= day)).net
+}
+
+pub fn Airline.pace(self, id: Str, chosen: Comparison, now: Moment) -> Pace {
+  day = latest_whole_day(@flight(id), now)
+  var pace = Pace {
+    days_before: day,
+    net: 0,
+    usual_net: none,
+    flights_compared: 0,
+    status: "unknown",
+  }
+
+  pace.net = @net_on(id, day) else return pace
+  others = chosen.basis.flights.filter_map(peer => @net_on(peer, day))
+  pace.flights_compared = others.size
+  if others.size < chosen.group.min_flights { return pace }
+
+  // These are in hundredths of a booking, summed over the others.
+  lead = others.sum(other => 100 * (pace.net - other))
+  tolerance = max(
+    others.sum(other => other * chosen.group.tolerance_percent),
+    others.size * 100 * chosen.group.tolerance_bookings,
+  )
+  pace.usual_net = Amount.from_ratio(others.sum(), others.size, :half_even)
+  pace.status = if lead > tolerance {
+    "ahead"
+  } else if lead < -tolerance {
+    "behind"
+  } else {
+    "on_pace"
+  }
+
+  pace
 }
