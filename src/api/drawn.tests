@@ -4,9 +4,9 @@ import format { Flat }
 import json
 import random { Rng }
 import time
-import server/scenarios { power_loss, start, wait }
-import ./model { Airline, Pace }
-import /src/event { Booking, Cancellation, Event, FlightChange }
+import server/scenarios { Reply, power_loss, start, wait }
+import ./model { Airline, Amount, Comparison, Demand, FareDemand, Pace }
+import /src/event { Booking, Cancellation, Event, FareEvent, FlightChange }
 import /src/flight { Airport, Fares, Flight, Name, Route }
 import /src/group { Group, Holiday, Period, Weekday }
 import /src/main { TestFlight, as_analyst, as_manager, post_events, put_flight, with_server }
@@ -114,10 +114,20 @@ fn draw_journey(edit rng: Rng, airline: Airline, booking: Name) -> List<Event> {
   events
 }
 
+// These are in no order, and may be dated before the flight went on sale.
+fn draw_fare_event(edit rng: Rng, airline: Airline, id: Name) -> Event? {
+  flight_id = Name(pick(edit rng, airline.flights.keys()))
+  flight = airline.flight(flight_id)
+  at = try draw_time(edit rng, flight, flight.schedule.on_sale_at - 12h)
+  sent = FareEvent { id, at, flight: flight_id, fare: pick(edit rng, flight.fares) }
+  if rng.chance(0.5) { :fare_closed(sent) } else { :fare_opened(sent) }
+}
+
 fn send_events(edit airline: Airline, edit rng: Rng, round: Int) {
   var events = List<Event>()
   for number in 0..25 {
     events += draw_journey(edit rng, airline, "B{round}-{number}")
+    if draw_fare_event(edit rng, airline, "E{round}-{number}") is some(event) { events.push(event) }
   }
 
   // The earlier ones are sent again too, which should change nothing.
@@ -160,24 +170,50 @@ fn manage(edit airline: Airline, edit rng: Rng) {
   }
 }
 
-fn check_comparisons(airline: Airline, id: Str, group: Text?) {
-  path = "/flights/{id}"
+// Gets a report, and checks what the flight was compared with.
+fn get_compared(path: Str, chosen: Comparison) -> Reply {
+  reply = as_analyst().get(path)
+  expect reply.json_at("compared_with") == json.encode(chosen.basis)
+  reply
+}
+
+fn check_demand(airline: Airline, id: Str, query: Str, chosen: Comparison) {
+  summary = get_compared("/flights/{id}/demand?{query}", chosen)
+  fares = airline.flight(id).fares
+  expect summary.int_at("fares.size") == fares.size
+
+  var unseen: Amount = 0
+  for index, fare in fares {
+    var now = Clock.now()
+    reply = get_compared("/flights/{id}/demand/{fare}?{query}", chosen)
+    shown = json.decode<FareDemand>(reply.body)
+
+    // A closure that's still going on ends when the server read its clock, during the request.
+    if shown.closures.last() is some(last) and now <= last.until <= Clock.now() { now = last.until }
+    expected = airline.demand(id, fare, chosen, now)
+    expect shown == expected
+    expect summary.text_at("fares.{index}.fare") == fare
+    expect summary.json_at("fares.{index}.total") == json.encode(expected.total)
+    expect summary.int_at("fares.{index}.unfilled_days") == expected.unfilled_days
+    unseen += expected.total.unseen
+  }
+
+  expect summary.json_at("total") == json.encode(Demand(airline.additions(id, none), unseen))
+}
+
+fn check_pace_and_demand(airline: Airline, id: Str, group: Text?) {
   query = "group={group else ""}"
   chosen = airline.compare(id, group, Clock.now()) else {
     for report in ["pace", "demand", "demand/Y"] {
-      expect as_analyst().get("{path}/{report}?{query}").status() == 409
+      expect as_analyst().get("/flights/{id}/{report}?{query}").status() == 409
     }
 
     return
   }
 
-  for report in ["pace", "demand", "demand/Y"] {
-    expect as_analyst().get("{path}/{report}?{query}").json_at("compared_with")
-      == json.encode(chosen.basis)
-  }
-
-  expect json.decode<Pace>(as_analyst().get("{path}/pace?{query}").body)
+  expect json.decode<Pace>(get_compared("/flights/{id}/pace?{query}", chosen).body)
     == airline.pace(id, chosen, Clock.now())
+  check_demand(airline, id, query, chosen)
 }
 
 fn check_curve(airline: Airline, id: Str, fare: Text?) {
@@ -217,7 +253,7 @@ fn check_reports(airline: Airline, edit rng: Rng) {
   for id, flight in airline.flights {
     fare: Text? = if rng.chance(0.5) { pick(edit rng, flight.fares) } else { none }
     check_curve(airline, id, fare)
-    check_comparisons(airline, id, group)
+    check_pace_and_demand(airline, id, group)
   }
 }
 

@@ -1,6 +1,5 @@
 // A slow, plain account of what the reports should say, written from README.md and NOTES.md. It
 // shares the service's records but none of its functions, so that one slip can't change both.
-import format { Flat }
 import json { Json }
 import time
 import /src/event { Event }
@@ -211,4 +210,111 @@ pub fn Airline.pace(self, id: Str, chosen: Comparison, now: Moment) -> Pace {
   }
 
   pace
+}
+
+pub data Closure { from: Moment, until: Moment }
+
+fn Airline.closures(self, id: Str, fare: Str, now: Moment) -> List<Closure> {
+  var changes = List<(Moment, Bool)>()
+  for event in @events {
+    match event {
+      :fare_opened(sent) | :fare_closed(sent) if sent.flight == id and sent.fare == fare =>
+        changes.push((sent.at, event is :fare_closed(_)))
+      else => {}
+    }
+  }
+
+  // Sorting is stable, so of changes at one instant, the one that was sent last stands.
+  changes.sort_by(change => change.0)
+  (start, end) = (@flight(id).schedule.on_sale_at, min(@flight(id).schedule.departs_at, now))
+
+  // The times at which it closed, opened, closed and so on.
+  var turns = List<Moment>()
+  for at in ([start] + changes.map(change => change.0)).filter(at => start <= at < end) {
+    is_closed = changes.last_where(change => change.0 <= at)?.1 else false
+    if is_closed == (turns.size % 2 == 0) { turns.push(at) }
+  }
+
+  turns.chunks(2).map(pair => Closure { from: pair[0], until: pair.get(1) else end })
+}
+
+fn Airline.closed_micros(self, id: Str, fare: Str, day: Int, now: Moment) -> Int {
+  (start, end) = (day_end(@flight(id), day + 1), day_end(@flight(id), day))
+  @closures(id, fare, now)
+    .sum(closure => max((min(closure.until, end) - max(closure.from, start)).micros(), 0))
+}
+
+fn Airline.stayed_open(self, id: Str, fare: Str, day: Int, now: Moment) -> Bool {
+  flight = @flight(id)
+  flight.fares.any(sold => sold == fare)
+    and flight.schedule.on_sale_at <= day_end(flight, day + 1)
+    and day_end(flight, day) <= now
+    and @closed_micros(id, fare, day, now) == 0
+}
+
+fn Airline.sold(self, id: Str, fare: Str, day: Int) -> Int {
+  @moves(id, fare).count(move => move.joins and move.day == day)
+}
+
+pub data Demand is Json { recorded: Int, unseen: Amount, estimated: Amount }
+
+pub fn Demand.new(recorded: Int, unseen: Amount) -> Demand {
+  Demand { recorded, unseen, estimated: Amount.units(1000 * recorded) + unseen }
+}
+
+data DayDemand {
+  days_before: Int,
+  status: Text,
+  closed_seconds: Int,
+  open_flights: Int,
+  on_day: Demand,
+  to_date: Demand,
+}
+
+pub data FareDemand is Json {
+  fare: Text,
+  total: Demand,
+  unfilled_days: Int,
+  closures: List<Closure>,
+  days: List<DayDemand>,
+}
+
+pub fn Airline.additions(self, id: Str, fare: Text?) -> Int { tally(@moves(id, fare)).additions }
+
+pub fn Airline.demand(self, id: Str, fare: Str, chosen: Comparison, now: Moment) -> FareDemand {
+  moves = @moves(id, fare)
+  var days = List<DayDemand>(), all_unseen: Amount = 0
+  for day in listed_days(@flight(id), moves, now) {
+    closed = @closed_micros(id, fare, day, now)
+    open = chosen.basis.flights.filter(peer => @stayed_open(peer, fare, day, now))
+    var status = "open", unseen: Amount = 0
+    if closed > 0 and now < day_end(@flight(id), day) {
+      status = "pending"
+    } else if closed > 0 and open.size < chosen.group.min_flights {
+      status = "unfilled"
+    } else if closed > 0 {
+      status = "filled"
+      sold = open.sum(peer => @sold(peer, fare, day))
+      unseen = Amount.from_ratio(sold * closed, open.size * 24h.micros(), :half_up)
+        else panic("it's small")
+    }
+
+    all_unseen += unseen
+    days.push(DayDemand {
+      days_before: day,
+      status,
+      closed_seconds: (closed + 999_999) / 1_000_000,
+      open_flights: open.size,
+      on_day: Demand(@sold(id, fare, day), unseen),
+      to_date: Demand(moves.count(move => move.joins and move.day >= day), all_unseen),
+    })
+  }
+
+  FareDemand {
+    fare,
+    total: Demand(@additions(id, fare), all_unseen),
+    unfilled_days: days.count(day => day.status == "unfilled"),
+    closures: @closures(id, fare, now),
+    days,
+  }
 }
