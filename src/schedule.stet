@@ -29,8 +29,14 @@ pub fn Schedule.has_completed(self, day: Day, now: Moment) -> Bool {
 
 // The days of sale that have begun, from the earliest to the latest.
 pub fn Schedule.days_begun(self, now: Moment) -> List<Day> {
+  claim result.size == max(day_at(self, @on_sale_at) + 1 - day_at(self, now), 0)
+  claim every index, day in result { day == day_at(self, @on_sale_at) - index }
+
   var days = List<Day>()
   for day in reverse 0..@first_day() + 1 {
+    invariant days.size == max(@first_day() + 1 - max(day, @day_of(now)), 0)
+    invariant every index, listed in days { listed == @first_day() - index }
+
     if day >= @day_of(now) { days.push(day) }
   }
 
@@ -51,4 +57,23 @@ pub spec fn cutoff(schedule: Schedule, day: Int) -> Int {
 // The flight was on sale exactly this many days before its departure, and that time has come.
 pub spec fn has_reached(schedule: Schedule, day: Int, now: Moment) -> Bool {
   schedule.on_sale_at.micros() <= cutoff(schedule, day) <= now.micros()
+}
+
+// Something at this time counts on this day or an earlier one. Day 0 has no end.
+pub spec fn is_by(schedule: Schedule, day: Int, at: Moment) -> Bool {
+  day == 0 or at.micros() <= cutoff(schedule, day)
+}
+
+pub spec fn is_on(schedule: Schedule, day: Int, at: Moment) -> Bool {
+  is_by(schedule, day, at) and not is_by(schedule, day + 1, at)
+}
+
+pub spec fn day_at(schedule: Schedule, at: Moment) -> Int {
+  claim result >= 0 and is_on(schedule, result, at)
+
+  if at > schedule.departs_at {
+    0
+  } else {
+    (cutoff(schedule, 0) - at.micros()) / (24 * 60 * 60 * 1_000_000)
+  }
 }

@@ -22,9 +22,16 @@ pub fn Hold.has_ended_by(self, at: Moment) -> Bool { @removed is some(end) and e
 // The time that a report on these holds has to reach. It's `now`, unless the feed's clock is ahead
 // of ours and has dated a movement later.
 pub fn reported_until(holds: [Hold], now: Moment) -> Moment {
+  claim now <= result and every hold in holds { last_moved(hold) <= result }
+  claim result == now or any hold in holds { last_moved(hold) == result }
+
   var latest = now
   for hold in holds { latest = max(latest, hold.removed?.at else hold.added.at) }
   latest
+}
+
+pub spec fn last_moved(hold: Hold) -> Moment {
+  if hold.removed is some(end) { end.at } else { hold.added.at }
 }
 
 pub fn Seat.new() -> Seat { Seat {} }
