@@ -10,10 +10,36 @@ pub data Closure is Json { from: Moment, until: Moment }
 // it's first closed, and a change to the state that it's already in means nothing.
 pub fn closures(changes: [FareChange], schedule: Schedule, now: Moment) -> List<Closure> {
   require changes.map(change => change.at).is_sorted()
+  claim are_apart(result)
+
+  // **Just when it was closed.** A time is in a closure only if the latest change by then closed
+  // the fare, and no such time in the flight's sales so far is left out.
+  claim every at: Moment {
+    covers(result, at)
+      == (schedule.on_sale_at <= at
+        and at < schedule.departs_at
+        and at < now
+        and is_closed_at(changes, at))
+  }
 
   end = min(schedule.departs_at, now)
   var found = List<Closure>()
   for index, change in changes {
+    invariant are_apart(found)
+    invariant every closure in found { index == changes.size or closure.until <= changes[index].at }
+    invariant every at: Moment {
+      covers(found, at)
+        == (schedule.on_sale_at <= at < end
+          and (index == changes.size or at < changes[index].at)
+          and is_closed_at(changes, at))
+    }
+
+    prove every at: Moment {
+      if change.at <= at and (index + 1 == changes.size or at < changes[index + 1].at) {
+        is_closed_at(changes, at) == not change.is_open
+      }
+    }
+
     from = max(change.at, schedule.on_sale_at)
     until = min(changes.get(index + 1)?.at else end, end)
     if change.is_open or until <= from { continue }
@@ -32,11 +58,18 @@ pub fn closures(changes: [FareChange], schedule: Schedule, now: Moment) -> List<
 pub fn closed_micros(stretches: [Closure], schedule: Schedule, day: Day) -> Int {
   claim 0 <= result <= micros_per_day
   claim (result > 0) == was_closed_on(stretches, schedule, day)
+  claim if are_apart(stretches) { result == time_closed(stretches, schedule, day) }
 
   day_end = schedule.departs_at.micros() - day * micros_per_day
   var total = 0, counted_until = day_end - micros_per_day
-  for closure in stretches {
+  for index, closure in stretches {
     invariant total > 0 or counted_until == day_end - micros_per_day
+    invariant if are_apart(stretches) {
+      total == time_closed(stretches[..index], schedule, day)
+        and (total == 0
+          or index == stretches.size
+          or counted_until <= stretches[index].from.micros())
+    }
 
     from = max(closure.from.micros(), counted_until)
     until = min(closure.until.micros(), day_end)
@@ -55,4 +88,27 @@ pub spec fn was_closed_on(stretches: [Closure], schedule: Schedule, day: Int) ->
       and closure.from.micros() < cutoff(schedule, day)
       and closure.until.micros() > cutoff(schedule, day + 1)
   })
+}
+
+// In microseconds.
+pub spec fn time_closed(stretches: [Closure], schedule: Schedule, day: Int) -> Int {
+  stretches.sum(closure => {
+    from = max(closure.from.micros(), cutoff(schedule, day + 1))
+    until = min(closure.until.micros(), cutoff(schedule, day))
+    max(until - from, 0)
+  })
+}
+
+// They're in order, none is empty, and no two touch.
+pub spec fn are_apart(stretches: [Closure]) -> Bool {
+  (every closure in stretches { closure.from < closure.until })
+    and every i in 1..stretches.size { stretches[i - 1].until < stretches[i].from }
+}
+
+spec fn covers(stretches: [Closure], at: Moment) -> Bool {
+  any closure in stretches { closure.from <= at < closure.until }
+}
+
+spec fn is_closed_at(changes: [FareChange], at: Moment) -> Bool {
+  changes.last_where(change => change.at <= at) is some(latest) and not latest.is_open
 }
