@@ -2,9 +2,10 @@
 // cancellations, so what's `recorded` here is additions.
 import format { Flat }
 import json { Json }
-import ./availability { Closure, closed_micros, was_closed_on }
+import ./availability { Closure, are_apart, closed_micros, time_closed, was_closed_on }
+import ./curve { added_by, are_within_sales }
 import ./group { FlightCount }
-import ./schedule { Day, Schedule, cutoff, has_reached, micros_per_day }
+import ./schedule { Day, Schedule, cutoff, day_at, has_reached, is_by, micros_per_day }
 import ./seat { Hold }
 
 // One fare on one flight.
@@ -72,8 +73,42 @@ pub fn build(
   min_flights: FlightCount,
   now: Moment,
 ) -> Curve {
+  claim result.fare == name and result.closures == fare.closures
+
+  // **No day missing.** The days count down by one from the first day of sale, and reach today.
+  claim every index, point in result.days {
+    point.day.value.days_before == day_at(fare.schedule, fare.schedule.on_sale_at) - index
+      and is_estimate(point.day.value, fare, peers, min_flights, now)
+  }
+
+  claim if fare.schedule.on_sale_at <= now {
+    result.days.last() is some(last) and is_by(fare.schedule, last.day.value.days_before, now)
+  }
+
+  // **Nothing left out.** Each total sums the days so far, and the last has every addition.
+  claim every index, point in result.days { is_sum(point.to_date, result.days[..index + 1]) }
+  claim is_sum(result.total, result.days)
+  claim if are_within_sales(fare.holds, fare.schedule) { result.total.recorded == fare.holds.size }
+  claim result.unfilled_days == result.days.count(point => point.day.value.status is :unfilled)
+
+  // **No demand from nowhere.** A fare that never closed, or has no peers, is given none.
+  claim if fare.closures.is_empty() or peers.is_empty() { result.total.unseen == 0 }
+
   var days = List<Point>(), to_date = Demand(0, 0)
-  for days_before in fare.schedule.days_begun(seat.reported_until(fare.holds, now)) {
+  for done, days_before in fare.schedule.days_begun(seat.reported_until(fare.holds, now)) {
+    invariant days.size == done and is_sum(to_date, days)
+    invariant every index, point in days {
+      point.day.value.days_before == fare.schedule.first_day() - index
+        and is_estimate(point.day.value, fare, peers, min_flights, now)
+    }
+
+    invariant every index, point in days { is_sum(point.to_date, days[..index + 1]) }
+    invariant if are_within_sales(fare.holds, fare.schedule) {
+      to_date.recorded == added_by(fare.holds, fare.schedule, fare.schedule.first_day() + 1 - done)
+    }
+
+    invariant if fare.closures.is_empty() or peers.is_empty() { to_date.unseen == 0 }
+
     day = estimate(fare, peers, days_before, min_flights, now)
     to_date = to_date.plus(day.on_day)
     days.push(Point { day: Flat(day), to_date })
@@ -90,21 +125,7 @@ fn estimate(
   min_flights: FlightCount,
   now: Moment,
 ) -> DayDemand {
-  // **Kept apart.** No estimate gets into the recorded figure.
-  claim result.days_before == day and result.on_day.recorded == added_on(fare, day)
-
-  // **Only while closed,** and only if enough peers stayed open on the same day before departure.
-  claim if result.on_day.unseen > 0 { result.status is :filled }
-  claim (result.status is :filled)
-    == (was_closed_on(fare.closures, fare.schedule, day)
-      and has_reached(fare.schedule, day, now)
-      and peers.count(peer => stayed_open(peer, day, now)) >= min_flights)
-
-  // **Nothing made up.** It adds at most what those peers sold on average that day, once that's
-  // rounded to thousandths.
-  claim result.open_flights == peers.count(peer => stayed_open(peer, day, now))
-  claim (2 * result.on_day.unseen.units - 1) * result.open_flights
-    <= 2000 * sold_while_open(peers, day, now)
+  claim result.days_before == day and is_estimate(result, fare, peers, min_flights, now)
 
   closed = closed_micros(fare.closures, fare.schedule, day)
   (sold, open_flights) = total_open_peers(peers, day, now)
@@ -161,9 +182,59 @@ fn total_open_peers(peers: [FareSales], day: Day, now: Moment) -> (Size, Size) {
 fn share_of_average(sold: Size, flights: Size, closed: Int) -> Bookings {
   proved require flights > 0 and 0 <= closed <= micros_per_day
   claim result >= 0 and (2 * result.units - 1) * flights <= 2000 * sold
+  claim is_rounded(result.units, 1000 * sold * closed, flights * micros_per_day)
 
   units = (sold * 1000).mul_div(closed, flights * micros_per_day, :half_up)
   Bookings.units(units else panic("a share of what was sold fits"))
+}
+
+spec fn is_estimate(
+  shown: DayDemand,
+  fare: FareSales,
+  peers: [FareSales],
+  min_flights: Int,
+  now: Moment,
+) -> Bool {
+  opaque
+  DayDemand { days_before: day, status, closed_seconds, open_flights, on_day } = shown
+  was_closed = was_closed_on(fare.closures, fare.schedule, day)
+  is_over = has_reached(fare.schedule, day, now)
+  sold = sold_while_open(peers, day, now)
+  closed = time_closed(fare.closures, fare.schedule, day)
+
+  // **Kept apart.** No estimate gets into the recorded figure.
+  is_kept_apart = on_day.recorded == added_on(fare, day)
+
+  // **Only while closed,** and only if enough peers stayed open on the same day before departure.
+  has_right_status = open_flights == peers.count(peer => stayed_open(peer, day, now))
+    and (on_day.unseen == 0 or status is :filled)
+    and match status {
+      :open => not was_closed
+      :pending => was_closed and not is_over
+      :unfilled => was_closed and is_over and open_flights < min_flights
+      :filled => was_closed and is_over and open_flights >= min_flights
+    }
+
+  // **Nothing made up.** It adds at most what those peers sold on average that day, once that's
+  // rounded to thousandths.
+  is_bounded = (2 * on_day.unseen.units - 1) * open_flights <= 2000 * sold
+
+  // **Nothing held back.** It adds that average, times the part of the day that was closed.
+  is_exact = (closed_seconds - 1) * 1_000_000 < closed <= closed_seconds * 1_000_000
+    and (status is not :filled
+      or is_rounded(on_day.unseen.units, 1000 * sold * closed, open_flights * 86_400_000_000))
+
+  is_kept_apart and has_right_status and is_bounded and (is_exact or not are_apart(fare.closures))
+}
+
+// `whole` is the whole number nearest to this fraction, or the higher of two that are as near.
+spec fn is_rounded(whole: Int, numerator: Int, denominator: Int) -> Bool {
+  (2 * whole - 1) * denominator <= 2 * numerator < (2 * whole + 1) * denominator
+}
+
+spec fn is_sum(sum: Demand, points: [Point]) -> Bool {
+  sum.recorded == points.sum(point => point.day.value.on_day.recorded)
+    and sum.unseen.units == points.sum(point => point.day.value.on_day.unseen.units)
 }
 
 spec fn added_on(fare: FareSales, day: Int) -> Int {
