@@ -2,7 +2,7 @@
 import json { Json }
 import ./curve { seats_held }
 import ./group { Group }
-import ./schedule { Day, Schedule, has_reached }
+import ./schedule { Day, Schedule, cutoff, has_reached }
 import ./seat { Hold }
 
 pub data Sales { schedule: Schedule, holds: List<Hold> }
@@ -24,12 +24,37 @@ pub Pace is Json { writes_null = true }
 // Compares the flights at the end of the latest day that's over, since part of a day would make a
 // flight look slow beside its peers' whole ones.
 pub fn judge(flight: Sales, peers: [Sales], group: Group, now: Moment) -> Pace {
+  // **The latest day** that's over is the one that's judged.
+  claim result.days_before >= 0 and cutoff(flight.schedule, result.days_before) <= now.micros()
+  claim result.days_before == 0 or now.micros() < cutoff(flight.schedule, result.days_before - 1)
+
   // **The same day.** Every flight is counted at `days_before`, and only if it has got that far.
-  claim result.flights_compared == 0 or {
+  claim if has_reached(flight.schedule, result.days_before, now) {
     day = result.days_before
-    has_reached(flight.schedule, day, now)
-      and result.net == seats_held(flight.holds, flight.schedule, day)
+    result.net == seats_held(flight.holds, flight.schedule, day)
       and result.flights_compared == peers.count(peer => has_reached(peer.schedule, day, now))
+  } else {
+    result.net == 0 and result.flights_compared == 0
+  }
+
+  // What's usual is their average on that day, to the nearest thousandth.
+  claim if result.usual_net is some(usual) {
+    error =
+      usual.units * result.flights_compared - 1000 * total_held(peers, result.days_before, now)
+    2 * error.abs() <= result.flights_compared
+  }
+
+  // **Always judged,** if there are enough flights to go by.
+  claim (result.status is :unknown) == (result.flights_compared < group.min_flights)
+  claim (result.status is :unknown) == (result.usual_net is none)
+
+  // **No missed alarm.** It's on pace just while it's within one of the tolerances.
+  claim result.status is :unknown or {
+    total = total_held(peers, result.days_before, now)
+    count = result.flights_compared
+    margin = max(100 * count * group.tolerance_bookings, total * group.tolerance_percent)
+    (result.status is :on_pace)
+      == (100 * total - margin <= 100 * result.net * count <= 100 * total + margin)
   }
 
   // **No false alarm.** A flight is ahead only of a lower average, and behind only a higher one.
