@@ -4,7 +4,7 @@
 // store's change, which discards them.
 import server/store
 import ./availability { Closure, FareChange }
-import ./event { Event, FareEvent, FlightChange }
+import ./event { Event, FareEvent, FlightChange, Passengers }
 import ./flight { Flight, Name }
 import ./refusal { Refusal }
 import ./schedule { Schedule }
@@ -77,6 +77,18 @@ pub fn Ledger.record(edit self, event: Event, now: Moment) -> Bool {
     is_moved_once(old self, self, change)
   }
 
+  // **Just what was sent.** A new event of any kind does what it says, and nothing else.
+  claim if succeeds { result == ((old @events).row(event.id()) is none) }
+  claim if succeeds and result {
+    has_changed_seats(old self, self, event) and has_changed_fares(old self, self, event)
+  }
+
+  claim identical(@flights, old @flights)
+  claim every id: Text { id == event.id() or @events.row(id) == (old @events).row(id) }
+
+  // **Never turned away.** A new event is accepted just when it fits what's recorded.
+  claim if (old @events).row(event.id()) is none { succeeds == (old self).fits(event, now) }
+
   if @events.get(event.id()) is some(earlier) {
     if earlier != event { fail Refusal.id_reused }
     return false
@@ -99,6 +111,7 @@ pub fn Ledger.record(edit self, event: Event, now: Moment) -> Bool {
 }
 
 fn Ledger.move(edit self, change: FlightChange) {
+  claim succeeds == (old self).can_move(change)
   claim if succeeds { is_moved_once(old self, self, change) }
 
   if change.from == change.to { fail Refusal.same_flight }
@@ -112,18 +125,13 @@ fn Ledger.add(
   edit self,
   flight_id: Str,
   booking: Str,
-  passengers: [Name],
+  passengers: Passengers,
   fare: Str,
   movement: Movement,
 ) {
+  claim succeeds == (old self).can_add(flight_id, booking, passengers, fare, movement.at)
   claim if succeeds {
-    every key: SeatKey {
-      if is_listed(key, flight_id, booking, passengers) {
-        is_added_once((old self).history(key), @history(key), fare, movement)
-      } else {
-        @history(key) == (old self).history(key)
-      }
-    }
+    are_added(old self, self, flight_id, booking, passengers, fare, movement)
   }
 
   flight = @flight_with_fare(flight_id, fare)
@@ -137,15 +145,16 @@ fn Ledger.add(
   }
 }
 
-fn Ledger.remove(edit self, flight_id: Str, booking: Str, passengers: [Name], movement: Movement) {
+fn Ledger.remove(
+  edit self,
+  flight_id: Str,
+  booking: Str,
+  passengers: Passengers,
+  movement: Movement,
+) {
+  claim succeeds == (old self).can_remove(flight_id, booking, passengers, movement.at)
   claim if succeeds {
-    every key: SeatKey {
-      if is_listed(key, flight_id, booking, passengers) {
-        is_removed_once((old self).history(key), @history(key), movement)
-      } else {
-        @history(key) == (old self).history(key)
-      }
-    }
+    are_removed(old self, self, flight_id, booking, passengers, movement)
   }
 
   if not @flights.has(flight_id) { fail Refusal.unknown_flight }
@@ -187,4 +196,125 @@ spec fn is_moved_once(before: Ledger, after: Ledger, change: FlightChange) -> Bo
         or is_added_once(before.history(key), after.history(key), change.fare, movement))
       and (leaves or joins or after.history(key) == before.history(key))
   }
+}
+
+spec fn are_added(
+  before: Ledger,
+  after: Ledger,
+  flight_id: Str,
+  booking: Str,
+  passengers: [Name],
+  fare: Str,
+  movement: Movement,
+) -> Bool {
+  every key: SeatKey {
+    if is_listed(key, flight_id, booking, passengers) {
+      is_added_once(before.history(key), after.history(key), fare, movement)
+    } else {
+      after.history(key) == before.history(key)
+    }
+  }
+}
+
+spec fn are_removed(
+  before: Ledger,
+  after: Ledger,
+  flight_id: Str,
+  booking: Str,
+  passengers: [Name],
+  movement: Movement,
+) -> Bool {
+  every key: SeatKey {
+    if is_listed(key, flight_id, booking, passengers) {
+      is_removed_once(before.history(key), after.history(key), movement)
+    } else {
+      after.history(key) == before.history(key)
+    }
+  }
+}
+
+spec fn has_changed_seats(before: Ledger, after: Ledger, event: Event) -> Bool {
+  match event {
+    :booking(sent) => {
+      movement = Movement { at: sent.at, is_change: false }
+      are_added(before, after, sent.flight, sent.booking, sent.passengers, sent.fare, movement)
+    }
+    :cancellation(sent) => {
+      movement = Movement { at: sent.at, is_change: false }
+      are_removed(before, after, sent.flight, sent.booking, sent.passengers, movement)
+    }
+    :flight_change(change) => is_moved_once(before, after, change)
+    :fare_opened(_) | :fare_closed(_) => identical(after.seats, before.seats)
+  }
+}
+
+spec fn has_changed_fares(before: Ledger, after: Ledger, event: Event) -> Bool {
+  match event {
+    :fare_opened(sent) | :fare_closed(sent) => {
+      key: (Text, Text, Moment) = (sent.flight, sent.fare, sent.at)
+      after.fare_changes.row(key) == some(event is :fare_opened(_))
+        and after.fare_changes.differs_only_at(before.fare_changes, key)
+    }
+    :booking(_) | :cancellation(_) | :flight_change(_) =>
+      identical(after.fare_changes, before.fare_changes)
+  }
+}
+
+spec fn Ledger.fits(self, event: Event, now: Moment) -> Bool {
+  (at, is_possible) = match event {
+    :booking(sent) =>
+      (sent.at, @can_add(sent.flight, sent.booking, sent.passengers, sent.fare, sent.at))
+    :cancellation(sent) =>
+      (sent.at, @can_remove(sent.flight, sent.booking, sent.passengers, sent.at))
+    :flight_change(sent) => (sent.at, @can_move(sent))
+    :fare_opened(sent) | :fare_closed(sent) => (sent.at, @has_fare(sent.flight, sent.fare))
+  }
+
+  is_possible and at <= now + 5m
+}
+
+spec fn Ledger.has_fare(self, flight_id: Str, fare: Str) -> Bool {
+  @flights.row(flight_id) is some(flight) and any sold in flight.fares { sold == fare }
+}
+
+// The flight has this fare, and its sales had begun by this time.
+spec fn Ledger.sells(self, flight_id: Str, fare: Str, at: Moment) -> Bool {
+  @has_fare(flight_id, fare)
+    and @flights.row(flight_id) is some(flight)
+    and flight.schedule.on_sale_at <= at
+}
+
+spec fn Ledger.can_add(
+  self,
+  flight_id: Str,
+  booking: Str,
+  passengers: [Name],
+  fare: Str,
+  at: Moment,
+) -> Bool {
+  @sells(flight_id, fare, at) and every passenger in passengers {
+    if @history((flight_id, booking, passenger)).last() is some(hold) {
+      hold.removed is some(end) and end.at <= at
+    }
+  }
+}
+
+spec fn Ledger.can_remove(
+  self,
+  flight_id: Str,
+  booking: Str,
+  passengers: [Name],
+  at: Moment,
+) -> Bool {
+  @flights.row(flight_id) is not none and every passenger in passengers {
+    @history((flight_id, booking, passenger)).last() is some(hold)
+      and hold.removed is none
+      and hold.added.at <= at
+  }
+}
+
+spec fn Ledger.can_move(self, change: FlightChange) -> Bool {
+  change.from != change.to
+    and @can_remove(change.from, change.booking, change.passengers, change.at)
+    and @can_add(change.to, change.booking, change.passengers, change.fare, change.at)
 }
