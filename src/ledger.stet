@@ -2,6 +2,8 @@
 //
 // A method that fails may have made some of its edits, so its caller has to let the failure end the
 // store's change, which discards them.
+part proofs/ledger
+
 import server/store
 import ./availability { Closure, FareChange }
 import ./event { Event, FareEvent, FlightChange, Passengers }
@@ -39,9 +41,27 @@ pub Ledger is store.Tables { may edit }
 pub fn Ledger.new() -> Ledger { Ledger {} }
 
 pub fn Ledger.holds_on(self, flight_id: Str) -> List<Hold> {
-  var holds = List<Hold>()
-  for row in @seats.all().under(flight_id) { holds.extend(row.value().holds) }
-  holds
+  // **Read once.** It has each of this flight's holds once, and none of another's.
+  claim result == @stored_holds(flight_id)
+  claim every key: SeatKey {
+    key.0 != flight_id or every hold in @history(key) { result.has(hold) }
+  }
+
+  claim if @is_valid() {
+    every hold in result { @sells(flight_id, hold.fare, hold.added.at) }
+  }
+
+  rows = @seats.all().under(flight_id).to_list()
+  prove every (key, seat) in rows {
+    key.0 == flight_id and identical(@seats.row(key), some(seat))
+  }
+
+  prove every key: SeatKey {
+    if key.0 == flight_id and @seats.row(key) is some(seat) { rows.has((key, seat)) }
+  }
+
+  proof are_the_stored_seats(self, flight_id, rows)
+  rows.flat_map(((_, seat)) => seat.holds)
 }
 
 pub fn Ledger.closures(
@@ -57,6 +77,17 @@ pub fn Ledger.closures(
 }
 
 pub fn Ledger.put_flight(edit self, id: Str, flight: Flight) {
+  claim identical(self, Ledger { ..old self, flights: @flights })
+  claim if succeeds {
+    @flights.row(id) == some(flight) and @flights.differs_only_at(old @flights, id)
+  }
+
+  claim succeeds == every key: SeatKey {
+    if key.0 == id {
+      every hold in @history(key) { flight.schedule.on_sale_at <= hold.added.at }
+    }
+  }
+
   if @holds_on(id).any(hold => hold.added.at < flight.schedule.on_sale_at) {
     fail Refusal.before_sales_open
   }
@@ -176,6 +207,33 @@ fn Ledger.flight_with_fare(self, flight_id: Str, fare: Str) -> Flight {
   flight = @flights.get(flight_id) else fail Refusal.unknown_flight
   if not flight.has_fare(fare) { fail Refusal.unknown_fare }
   flight
+}
+
+// Every hold is in a fare of its flight, and began once that was on sale. A report would miss any
+// other.
+pub spec fn Ledger.is_valid(self) -> Bool {
+  every key: SeatKey {
+    every hold in @history(key) { @sells(key.0, hold.fare, hold.added.at) }
+  }
+}
+
+pub proof fn new_ledger_is_valid() { claim Ledger().is_valid() }
+
+// Every addition and cancellation that an earlier ledger had is still there, as it was.
+pub spec fn Ledger.keeps_history(self, earlier: Ledger) -> Bool {
+  every key: SeatKey {
+    every index, was in earlier.history(key) {
+      @history(key).get(index) is some(hold)
+        and hold.fare == was.fare
+        and hold.added == was.added
+        and (was.removed is none or hold.removed == was.removed)
+    }
+  }
+}
+
+pub spec fn Ledger.stored_holds(self, flight_id: Str) -> [Hold] {
+  opaque
+  @seats.entries().filter(row => row.0.0 == flight_id).flat_map(((_, seat)) => seat.holds)
 }
 
 spec fn Ledger.history(self, key: SeatKey) -> [Hold] {

@@ -32,7 +32,8 @@ pub State is saved_state.Stored {
     tx.guard_rule("only the feed changes flights and bookings", only_feed)
 
     events_stay = events.all_old_rows(before.ledger.events, _ => false)
-    tx.guard_rule("no event is edited or removed", events_stay)
+    kept_events_stay = tx.keeps_rule("no event is edited or removed", events_stay)
+    proved require kept_events_stay
 
     fares_stay = flights.all_changes(before.ledger.flights, (_, was, now) => {
       earlier = was else return true
@@ -40,6 +41,12 @@ pub State is saved_state.Stored {
     })
 
     tx.guard_rule("no flight or fare is removed", fares_stay, message: "a fare can't be removed")
+
+    // These are proved for every route, and never run.
+    if not tx.skips_proof {
+      proved require after.ledger.keeps_history(before.ledger)
+      proved require if before.ledger.is_valid() and fares_stay { after.ledger.is_valid() }
+    }
 
     by_manager = tx.role == access.manager_role
     only_managers = groups.all_changes(before.groups, (_, _, _) => by_manager)

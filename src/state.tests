@@ -6,7 +6,11 @@ import ./samples
 // Returns whether the rules let someone with this role make this edit, starting from a State that
 // has the flights A and B.
 fn is_allowed(role: Int, make_edit: fn(edit State)) -> Bool {
-  before = State { ledger: samples.ledger() }
+  is_allowed_from(samples.ledger(), role, make_edit)
+}
+
+fn is_allowed_from(ledger: Ledger, role: Int, make_edit: fn(edit State)) -> Bool {
+  before = State { ledger: copy ledger }
   var after = copy before, tx = saved_state.fake_tx("someone", samples.departure, role)
   make_edit(edit after)
   saved_state.run_rules(before, after, edit tx)
@@ -25,6 +29,19 @@ test "only the feed changes flights and bookings" {
 test "no fare is removed" {
   fewer_fares = Flight { ..samples.flight(), fares: ["Y"] }
   expect not is_allowed(access.feed_role, state => state.ledger.put_flight("A", fewer_fares))
+}
+
+test "no event or flight is removed, as it would be by going back to an older ledger" {
+  older = samples.ledger()
+  var newer = copy older
+  if each(true, false) {
+    expect newer.record(:booking(samples.booking()), samples.departure)
+  } else {
+    newer.put_flight("C", samples.flight())
+  }
+
+  expect is_allowed_from(older, access.feed_role, state => state.ledger = copy newer)
+  expect not is_allowed_from(newer, access.feed_role, state => state.ledger = copy older)
 }
 
 test "only a manager changes groups and holidays" {
