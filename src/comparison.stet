@@ -19,6 +19,13 @@ pub fn choose(
   wanted_group: Text?,
   now: Moment,
 ) -> Comparison {
+  // **Like with like.** Its peers are other flights of a group that it's in, and not too many.
+  claim if succeeds {
+    result.group.has(flight)
+      and result.peers.size <= result.group.max_flights
+      and every (peer_id, peer) in result.peers { peer_id != id and result.group.has(peer) }
+  }
+
   calendar = Calendar.of(state, flight)
   group_name = wanted_group else first_group_with(state, flight)
   group = match group_name {
@@ -87,6 +94,9 @@ fn nearest(
   now: Moment,
   is_alike: fn(Text, Flight) -> Bool,
 ) -> List<(Text, Flight)> {
+  claim result.size <= group.max_flights
+  claim every (id, other) in result { is_alike(id, other) }
+
   departs_at = flight.schedule.departs_at
   latest = now + 24h * flight.schedule.days_left(now)
   flights = state.ledger.flights

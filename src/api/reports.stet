@@ -6,6 +6,7 @@ import json { Json }
 import server/http { Request }
 import server/verbs { Verbs }
 import /src/access { Analyst }
+import /src/availability
 import /src/comparison { Comparison }
 import /src/curve
 import /src/demand { Demand, FareSales }
@@ -179,6 +180,15 @@ fn demand_curves(
   chosen: Comparison,
   now: Moment,
 ) -> List<demand.Curve> {
+  // **All that's stored.** A fare's recorded total is every addition that the ledger has for it.
+  claim result.size == fares.size
+  claim if ledger.is_valid() and ledger.flights.row(id) == some(flight) {
+    every index, fare in fares {
+      result[index].fare == fare
+        and result[index].total.recorded == ledger.stored_holds(id).count(hold => hold.fare == fare)
+    }
+  }
+
   own = sales_by_fare(ledger, id, flight, now)
   peers = chosen.peers.map(((peer_id, peer)) => sales_by_fare(ledger, peer_id, peer, now))
   fares.map(fare => {
@@ -194,6 +204,16 @@ fn demand_curves(
 }
 
 fn sales_by_fare(ledger: Ledger, id: Str, flight: Flight, now: Moment) -> Map<Text, FareSales> {
+  claim every fare, sold in result {
+    sold.schedule == flight.schedule
+      and sold.holds == ledger.stored_holds(id).filter(hold => hold.fare == fare)
+      and availability.are_apart(sold.closures)
+  }
+
+  claim if ledger.is_valid() and ledger.flights.row(id) == some(flight) {
+    every _, sold in result { curve.are_within_sales(sold.holds, sold.schedule) }
+  }
+
   holds = ledger.holds_on(id)
   var sales = Map<Text, FareSales>()
   for fare in flight.fares {
