@@ -26,18 +26,11 @@ pub fn closures(changes: [FareChange], schedule: Schedule, now: Moment) -> List<
   var found = List<Closure>()
   for index, change in changes {
     invariant are_apart(found)
-    invariant every closure in found { index == changes.size or closure.until <= changes[index].at }
     invariant every at: Moment {
       covers(found, at)
         == (schedule.on_sale_at <= at < end
           and (index == changes.size or at < changes[index].at)
           and is_closed_at(changes, at))
-    }
-
-    prove every at: Moment {
-      if change.at <= at and (index + 1 == changes.size or at < changes[index + 1].at) {
-        is_closed_at(changes, at) == not change.is_open
-      }
     }
 
     from = max(change.at, schedule.on_sale_at)

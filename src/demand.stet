@@ -97,17 +97,10 @@ pub fn build(
   var days = List<Point>(), to_date = Demand(0, 0)
   for done, days_before in fare.schedule.days_begun(seat.reported_until(fare.holds, now)) {
     invariant days.size == done and is_sum(to_date, days)
-    invariant every index, point in days {
-      point.day.value.days_before == fare.schedule.first_day() - index
-        and is_estimate(point.day.value, fare, peers, min_flights, now)
-    }
 
-    invariant every index, point in days { is_sum(point.to_date, days[..index + 1]) }
     invariant if are_within_sales(fare.holds, fare.schedule) {
       to_date.recorded == added_by(fare.holds, fare.schedule, fare.schedule.first_day() + 1 - done)
     }
-
-    invariant if fare.closures.is_empty() or peers.is_empty() { to_date.unseen == 0 }
 
     day = estimate(fare, peers, days_before, min_flights, now)
     to_date = to_date.plus(day.on_day)

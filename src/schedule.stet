@@ -35,7 +35,6 @@ pub fn Schedule.days_begun(self, now: Moment) -> List<Day> {
   var days = List<Day>()
   for day in reverse 0..@first_day() + 1 {
     invariant days.size == max(@first_day() + 1 - max(day, @day_of(now)), 0)
-    invariant every index, listed in days { listed == @first_day() - index }
 
     if day >= @day_of(now) { days.push(day) }
   }

@@ -17,9 +17,6 @@ proof fn are_the_stored_seats(ledger: Ledger, flight_id: Str, rows: [(SeatKey, S
   all = ledger.seats.entries()
   own = all.filter(row => row.0.0 == flight_id)
   filter_keeps_order(all, flight_id)
-  prove every row in rows { all.has(row) }
-  prove every row in rows { own.has(row) }
-  prove every row in own { rows.has(row) }
   same_members_sorted(rows, own, (a, b) => a.0 < b.0)
 }
 
