@@ -94,27 +94,50 @@ holidays as it does, or like it during none. A holiday without `airports` applie
   `unfilled` (too few flights stayed open). So an estimate with `unfilled_days` is likely to be low.
 
 ## What's proved
-- On every day of a curve, net bookings are additions minus cancellations, and net bookings to date
-  are the number of seats that were held then.
+**Events**
+- A new event is accepted just when it fits the flights and seats that are recorded, and isn't dated
+  over five minutes ahead. One whose id is already recorded changes nothing.
+- A booking adds each of its passengers once, and a cancellation removes each once. A flight change
+  takes each off one flight once, and puts them on the other once. None changes anyone else's seat,
+  or whether a fare is open. A fare's event sets just that fare at that time, and changes no seat.
 - A passenger of a booking never holds two seats on one flight at once.
-- A flight change that's accepted takes each of its passengers off one flight once, puts them on the
-  other once, and changes nobody else's seat.
-- An event whose id is already recorded changes nothing.
-- Every estimate is its recorded figure plus its unseen one, and is never below the recorded one. A
-  day's recorded figure is just its additions.
-- A day gets unseen demand only if one of the fare's closures overlaps it, and enough other flights
-  had none on the same day before their departures. It gets no more than their average additions
-  that day, rounded to thousandths.
-- Pace counts a flight and the others on the same day before departure, which all of them have
-  reached. It's ahead only if it's above their average, and behind only if it's below.
+- No route edits or removes an event, an addition or a cancellation. None can save a booking in a
+  fare that its flight lacks, or leave one from before the flight went on sale.
 
-The proofs trust the store's library. Those about reports start from the seats, closures and flights
-that they're given.
+**Curves**
+- A curve has each day once, in order, from the first day of sale to today. It goes further only for
+  an event that's dated later.
+- Each count is just the passengers who joined or left on that day, or by its end. The days sum to
+  the totals, and the last total leaves nobody out.
+- Net bookings are additions minus cancellations, and to date they're the seats that were held then.
 
-**Only tested:** reading those from the store, working out closures, choosing comparable flights,
-the exact size of an estimate and its running totals, the average and tolerances of a pace, that
-valid events are accepted, that a batch is saved whole through crashes and races, and who may call
-each route.
+**Demand**
+- Every estimate is its recorded figure plus its unseen one, and is never below the recorded one.
+- A day's recorded figure is just its additions. A fare's days have no gap and sum to its totals,
+  and its recorded total is all the additions that are stored for it.
+- A fare's closures cover just the times, in its sales so far, when its latest event had closed it.
+- A day is filled just when a closure overlaps it, it's over, and enough other flights were open for
+  all of the same day before their departures. It then gets their average additions times the part
+  of the day that was closed, to the nearest thousandth. No other day gets unseen demand.
+
+**Pace**
+- Pace counts a flight on its latest whole day, and the others that have reached that day on the
+  same one. `usual_net` is their average then, to the nearest thousandth.
+- It's `unknown` just when there are too few of those, or none of the flight's own days is over.
+  Otherwise it's `on_pace` within either tolerance, `ahead` above both and `behind` below both.
+- For pace and demand, a flight is never compared with itself, with a flight outside the group that's
+  used, or with more than `max_flights`. Which flights are in a group is only tested.
+
+**Where the proofs stop.** They trust the store's library, and end before a reply is written as JSON.
+Reading a flight's seats from the store is proved. Otherwise, the proofs about reports start from
+the seats, fare events, flights and settings that a route passes in. That a booking stays within its
+flight's fares rests on the check below that no fare is removed.
+
+**Only tested:** what the routes pass in and reply, reading fare events from the store, choosing the
+group and the nearest flights with the same holidays, and the pages of `/pace`. For those,
+[a test](src/api/drawn.tests) draws flights, groups, holidays and dated events, and compares each
+report with [a plain model](src/api/model.tests). Other tests cover reading requests, that a batch
+is saved whole through crashes and races, and who may call each route.
 
 **Checked on every write:** only the feed changes flights and bookings, only managers change groups
-and holidays, and no event, flight or fare is removed.
+and holidays, those stay within their quotas, and no event, flight or fare is removed.
