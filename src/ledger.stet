@@ -51,17 +51,30 @@ pub fn Ledger.holds_on(self, flight_id: Str) -> List<Hold> {
     every hold in result { @sells(flight_id, hold.fare, hold.added.at) }
   }
 
-  rows = @seats.all().under(flight_id).to_list()
-  prove every (key, seat) in rows {
-    key.0 == flight_id and identical(@seats.row(key), some(seat))
-  }
+  // `to_list` would be simpler to prove, but it makes a page of paces a quarter slower.
+  var holds = List<Hold>()
+  spec var rows: List<(SeatKey, Seat)> = []
+  for row in @seats.all().under(flight_id) {
+    invariant identical(holds, rows.flat_map(((_, seat)) => seat.holds))
+    invariant every i in 1..rows.size { rows[i - 1].0 < rows[i].0 }
+    invariant every (key, seat) in rows {
+      key.0 == flight_id and identical(@seats.row(key), some(seat))
+    }
 
-  prove every key: SeatKey {
-    if key.0 == flight_id and @seats.row(key) is some(seat) { rows.has((key, seat)) }
+    invariant every key: SeatKey {
+      if _rest.rows_left().has(key) {
+        rows.size == 0 or rows[rows.size - 1].0 < key
+      } else if key.0 == flight_id and @seats.row(key) is some(seat) {
+        rows.has((key, seat))
+      }
+    }
+
+    holds.extend(row.value().holds)
+    spec rows = rows + [(row.key(), row.value())]
   }
 
   proof are_the_stored_seats(self, flight_id, rows)
-  rows.flat_map(((_, seat)) => seat.holds)
+  holds
 }
 
 pub fn Ledger.closures(
