@@ -1,3 +1,4 @@
+import tasks
 import ./flight { Route }
 import ./group { Period }
 import ./samples { departure }
@@ -64,4 +65,28 @@ test "of peers that are equally near, the earlier is chosen, and then the first 
   for id in ["extra1", "extra2"] { state.ledger.put_flight(id, flight_on(-1)) }
   state.groups.put("pair", Group { routes: [flight_on(0).route], max_flights: 2 })
   expect peers(state) == "JFK-1 extra1"
+}
+
+// Ten years of flights to New York, at 09:00, 12:00 and 18:00, up to the day before the sample.
+fn long_timetable() -> State {
+  var state = State {}
+  for day in -3650..0 {
+    for hour in [9, 12, 18] {
+      flight = samples.flight(departure + 24h * day + 1h * (hour - 12))
+      state.ledger.put_flight("JFK{day}-{hour}", flight)
+    }
+  }
+
+  state
+}
+
+// A test counts CPU time in steps, so this is the same on any machine. It's enough to read about a
+// fifth of that timetable.
+const search_limits = tasks.Limits { cpu: :total(1ms) }
+
+test "a holiday's few peers are found without reading the rest of the route's history" {
+  var state = long_timetable()
+  state.holidays.put("fair", holiday_on([-365, 0]))
+  expect tasks.isolated(limits: search_limits, () => peers(state))
+    == "JFK-365-9 JFK-365-12 JFK-365-18"
 }
