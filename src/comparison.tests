@@ -1,6 +1,9 @@
+import random { Rng }
 import tasks
+import time
+import ./api/model { Airline }
 import ./flight { Route }
-import ./group { Period }
+import ./group { Period, Periods }
 import ./samples { departure }
 
 const to_boston = Route { origin: "LHR", destination: "BOS" }
@@ -89,4 +92,70 @@ test "a holiday's few peers are found without reading the rest of the route's hi
   state.holidays.put("fair", holiday_on([-365, 0]))
   expect tasks.isolated(limits: search_limits, () => peers(state))
     == "JFK-365-9 JFK-365-12 JFK-365-18"
+}
+
+fn pick<T: Copy>(edit rng: Rng, choices: [T]) -> T {
+  rng.choice(choices) else panic("there's a choice")
+}
+
+// Days from the sample's departure. They're few, so that flights tie, and meet the ends of periods.
+fn draw_day(edit rng: Rng) -> Int { pick(edit rng, [0, 0, 0, -364, -3000]) + rng.between(-4, 4) }
+
+fn draw_flight(edit rng: Rng) -> Flight {
+  departs_at = departure + 24h * draw_day(edit rng) + pick(edit rng, [0h, 0h, 11h, 12h, 12h - 1us])
+  Flight {
+    ..samples.flight(departs_at),
+    route: pick(edit rng, [flight_on(0).route, to_boston]),
+    utc_offset: pick(edit rng, [0, 0, -1439, 1439]),
+  }
+}
+
+// The first has this flight. They may overlap, and are in no order.
+fn draw_periods(edit rng: Rng, flight: Flight) -> List<Period> {
+  starts =
+    [flight.local_date()] + List.filled_by(3, _ => flight_on(draw_day(edit rng)).local_date())
+  starts.map(first => {
+    Period { first, last: time.date(first.start_of_day() + 24h * pick(edit rng, [0, 0, 2, 9])) }
+  })
+}
+
+// It has this flight.
+fn draw_group(edit rng: Rng, flight: Flight) -> Group {
+  var group = Group {
+    routes: rng.sample([flight_on(0).route, to_boston], 2),
+    max_flights: pick(edit rng, [1, 2, 3, 5, 20]),
+  }
+
+  if rng.chance(0.3) { group.weekdays = [weekday_of(flight)] }
+  if rng.chance(0.5) {
+    group.hours = [flight.local_hour(), pick(edit rng, [0, 12, 23])]
+  }
+
+  if rng.chance(0.3) { group.periods = draw_periods(edit rng, flight) }
+  group
+}
+
+test "whatever dates and hours are alike, the search is right and skips the others" (seed: u64) {
+  set_time_limit(120s)
+  var rng = random.new(seed), state = long_timetable()
+  for number in 0..30 { state.ledger.put_flight("F{number}", draw_flight(edit rng)) }
+
+  var airline = Airline { flights: state.ledger.flights.all().to_map() }
+  for number in 0..10 {
+    id = "F{number}"
+    flight = airline.flight(id)
+    group = draw_group(edit rng, flight)
+    state.groups.put("g", group)
+    airline.groups["g"] = group
+
+    for name in ["h1", "h2"] {
+      periods: Periods = if rng.chance(0.3) { draw_periods(edit rng, flight) } else { [] }
+      state.holidays.put(name, Holiday { periods })
+      airline.holidays[name] = Holiday { periods }
+    }
+
+    now = departure + 24h * rng.between(-5, 5)
+    found = tasks.isolated(limits: search_limits, () => choose(state, id, flight, none, now).peers)
+    expect found.map(peer => peer.0) == airline.compare(id, none, now)?.basis.flights
+  }
 }
