@@ -70,10 +70,11 @@ test "of peers that are equally near, the earlier is chosen, and then the first 
   expect peers(state) == "JFK-1 extra1"
 }
 
-// Ten years of flights to New York, at 09:00, 12:00 and 18:00, up to the day before the sample.
+// Ten years of flights to New York before the sample, three a day except on Saturdays.
 fn long_timetable() -> State {
   var state = State {}
   for day in -3650..0 {
+    if weekday_of(flight_on(day)) is :sat { continue }
     for hour in [9, 12, 18] {
       flight = samples.flight(departure + 24h * day + 1h * (hour - 12))
       state.ledger.put_flight("JFK{day}-{hour}", flight)
@@ -84,7 +85,7 @@ fn long_timetable() -> State {
 }
 
 // A test counts CPU time in steps, so this is the same on any machine. It's enough to read about a
-// fifth of that timetable.
+// quarter of that timetable.
 const search_limits = tasks.Limits { cpu: :total(1ms) }
 
 test "a holiday's few peers are found without reading the rest of the route's history" {
@@ -102,7 +103,8 @@ fn pick<T: Copy>(edit rng: Rng, choices: [T]) -> T {
 fn draw_day(edit rng: Rng) -> Int { pick(edit rng, [0, 0, 0, -364, -3000]) + rng.between(-4, 4) }
 
 fn draw_flight(edit rng: Rng) -> Flight {
-  departs_at = departure + 24h * draw_day(edit rng) + pick(edit rng, [0h, 0h, 11h, 12h, 12h - 1us])
+  after_noon = pick(edit rng, [0h, 0h, 11h, 12h - 1us, 12h, 13h])
+  departs_at = departure + 24h * draw_day(edit rng) + after_noon
   Flight {
     ..samples.flight(departs_at),
     route: pick(edit rng, [flight_on(0).route, to_boston]),
@@ -126,7 +128,10 @@ fn draw_group(edit rng: Rng, flight: Flight) -> Group {
     max_flights: pick(edit rng, [1, 2, 3, 5, 20]),
   }
 
-  if rng.chance(0.3) { group.weekdays = [weekday_of(flight)] }
+  if rng.chance(0.5) {
+    group.weekdays = [weekday_of(flight), pick(edit rng, [Weekday.sat, :sun])]
+  }
+
   if rng.chance(0.5) {
     group.hours = [flight.local_hour(), pick(edit rng, [0, 12, 23])]
   }
