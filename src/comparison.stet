@@ -1,7 +1,8 @@
 // Chooses the flights that a flight is compared with, which are called its peers.
 import error
 import ./flight { Flight }
-import ./group { Group, Holiday, Weekday, weekday_of }
+import ./group { Group, Holiday, Weekday, times_around, weekday_of }
+import ./span { Span, overlap }
 import ./state { State }
 
 // `group_name` is none if the flight is in no manager's group, and so has the default one.
@@ -37,7 +38,8 @@ pub fn choose(
     fail error.conflict("the flight isn't in that group", code: "not_in_group")
   }
 
-  peers = nearest(state, flight, group, now, (other_id, other) => {
+  times = times_to_search(state, flight, group, calendar, now)
+  peers = nearest(state, flight, group, times, (other_id, other) => {
     other_id != id and group.has(other) and calendar.matches(other)
   })
 
@@ -85,46 +87,51 @@ fn Calendar.matches(self, other: Flight) -> Bool {
     and not @outside.any(holiday => holiday.has(other))
 }
 
-// Returns the flights that are alike and depart nearest to this one, in order of departure. It
-// leaves out those that have more days left, since they haven't reached this flight's latest day.
+// The times at which a peer could depart. A flight that has more days left than this one is no
+// peer, since it hasn't reached this one's latest day.
+fn times_to_search(
+  state: State,
+  flight: Flight,
+  group: Group,
+  calendar: Calendar,
+  now: Moment,
+) -> List<Span> {
+  earliest = state.ledger.first_departure() else return []
+  latest = now + 24h * flight.schedule.days_left(now)
+  var times: List<Span> = [Span { from: earliest, until: latest + 1us }]
+  if not group.periods.is_empty() { times = overlap(times, times_around(group.periods)) }
+  for _, holiday in calendar.during { times = overlap(times, times_around(holiday.periods)) }
+  times
+}
+
+// Of the flights that are alike and depart at these times, returns those that are nearest to this
+// one, in order of departure.
 fn nearest(
   state: State,
   flight: Flight,
   group: Group,
-  now: Moment,
+  times: [Span],
   is_alike: fn(Text, Flight) -> Bool,
 ) -> List<(Text, Flight)> {
   claim result.size <= group.max_flights
   claim every (id, other) in result { is_alike(id, other) }
 
+  // Widen the search on all the routes together, so that one with few peers isn't read to its end.
+  // A flight just at the later edge can be left out, since it loses a tie with an earlier one.
   departs_at = flight.schedule.departs_at
-  latest = now + 24h * flight.schedule.days_left(now)
-  flights = state.ledger.flights
-
-  // Search outward from the departure, so that a long history isn't read for its nearest few.
-  var found = List<(Text, Flight)>()
-  for route in group.routes {
-    (origin, destination) = (route.origin, route.destination)
-    for is_earlier in [true, false] {
-      on_route = flights.all_by(it => it.route).under((origin, destination))
-      walk = if is_earlier {
-        on_route.before((origin, destination, departs_at)).reversed()
-      } else {
-        on_route.from((origin, destination, departs_at)).through((origin, destination, latest))
-      }
-
-      // Don't stop among flights that depart together, since the sort below chooses between them.
-      enough = found.size + group.max_flights
-      for row in walk {
-        other = row.value()
-        if found.get(enough - 1) is some((_, last))
-            and last.schedule.departs_at != other.schedule.departs_at {
-          break
-        }
-
-        if is_alike(row.key(), other) { found.push((row.key(), other)) }
+  var found = List<(Text, Flight)>(), reach = 0s
+  while found.size < group.max_flights
+      and times.any(span => span.from < departs_at - reach or departs_at + reach < span.until) {
+    wider = max(reach * 2, 24h)
+    earlier = Span { from: departs_at - wider, until: departs_at - reach }
+    later = Span { from: departs_at + reach, until: departs_at + wider }
+    for span in overlap(times, [earlier, later]) {
+      for (id, other) in take state.ledger.departures(group, span) {
+        if is_alike(id, other) { found.push((id, other)) }
       }
     }
+
+    reach = wider
   }
 
   found.sort_by(

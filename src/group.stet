@@ -2,6 +2,7 @@
 import json { Json }
 import time
 import ./flight { Airport, Flight, Route }
+import ./span { Span }
 
 pub type Weekday = mon | tue | wed | thu | fri | sat | sun
 
@@ -14,6 +15,15 @@ pub data Period is Json { first: time.Date, last: time.Date }
 fn departs_during(flight: Flight, periods: [Period]) -> Bool {
   date = flight.local_date()
   periods.any(period => period.first <= date <= period.last)
+}
+
+// The times at which a flight could depart during these periods. Their dates are local, and a local
+// clock is less than a day from UTC.
+pub fn times_around(periods: [Period]) -> List<Span> {
+  span.merged(periods.map(period => Span {
+    from: period.first.start_of_day() - 24h,
+    until: period.last.start_of_day() + 48h,
+  }))
 }
 
 pub type Routes = List<Route>

@@ -7,10 +7,12 @@ part proofs/ledger
 import server/store
 import ./availability { Closure, FareChange }
 import ./event { Event, FareEvent, FlightChange, Passengers }
-import ./flight { Flight, Name }
+import ./flight { Flight, Name, Route }
+import ./group { Group, weekday_of }
 import ./refusal { Refusal }
 import ./schedule { Schedule }
 import ./seat { Hold, Movement, Seat, is_added_once, is_removed_once }
+import ./span { Span }
 
 // How far the feed's clock may be ahead of ours.
 const max_clock_skew = 5m
@@ -18,12 +20,24 @@ const max_clock_skew = 5m
 // A flight, a booking and one of that booking's passengers.
 pub type SeatKey = (Text, Text, Text)
 
-pub data FlightIndexes { departure: store.Index<Moment>, route: store.Index<(Text, Text, Moment)> }
+// `timetable` is by origin, destination, local weekday, local hour and departure. Each flight is
+// also listed with `whichever` as its weekday, its hour or both, for groups that allow them all.
+pub data FlightIndexes {
+  departure: store.Index<Moment>,
+  timetable: store.Index<(Text, Text, Int, Int, Moment)>,
+}
+
+const whichever = -1
 
 pub FlightIndexes is store.Indexes<Text, Flight> {
   fn add_keys(edit self, _id: Text, flight: Flight) {
+    Route { origin, destination } = flight.route
     @departure.add(flight.schedule.departs_at)
-    @route.add((flight.route.origin, flight.route.destination, flight.schedule.departs_at))
+    for weekday in [Int(weekday_of(flight)), whichever] {
+      for hour in [Int(flight.local_hour()), whichever] {
+        @timetable.add((origin, destination, weekday, hour, flight.schedule.departs_at))
+      }
+    }
   }
 }
 
@@ -39,6 +53,34 @@ pub type Ledger {
 pub Ledger is store.Tables { may edit }
 
 pub fn Ledger.new() -> Ledger { Ledger {} }
+
+pub fn Ledger.first_departure(self) -> Moment? {
+  @flights.all_by(it => it.departure).limit(1).values().first()?.schedule.departs_at
+}
+
+// The flights that depart during a span, and have one of a group's routes, weekdays and hours.
+pub fn Ledger.departures(self, group: Group, span: Span) -> List<(Text, Flight)> {
+  weekdays = once_each_or_whichever(group.weekdays.map(weekday => Int(weekday)))
+  hours = once_each_or_whichever(group.hours.map(hour => Int(hour)))
+  var found = List<(Text, Flight)>()
+  for route in group.routes {
+    for weekday in weekdays {
+      for hour in hours {
+        found += @flights
+          .all_by(it => it.timetable)
+          .from((route.origin, route.destination, weekday, hour, span.from))
+          .before((route.origin, route.destination, weekday, hour, span.until))
+          .to_list()
+      }
+    }
+  }
+
+  found
+}
+
+fn once_each_or_whichever(allowed: [Int]) -> List<Int> {
+  if allowed.is_empty() { [whichever] } else { Set.of(allowed).keys() }
+}
 
 pub fn Ledger.holds_on(self, flight_id: Str) -> List<Hold> {
   // **Read once.** It has each of this flight's holds once, and none of another's.
