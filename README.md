@@ -116,17 +116,20 @@ holidays as it does, or like it during none. A holiday without `airports` applie
 - A day's recorded figure is just its additions. A fare's days have no gap and sum to its totals,
   and its recorded total is all the additions that are stored for it.
 - A fare's closures cover just the times, in its sales so far, when its latest event had closed it.
-- A day is filled just when a closure overlaps it, it's over, and enough other flights were open for
-  all of the same day before their departures. It then gets their average additions times the part
-  of the day that was closed, to the nearest thousandth. No other day gets unseen demand.
+- A day is filled just when a closure overlaps it, it's over, and enough of the flights that it's
+  compared with were on sale, with no closure, for all of the same day before their departures. It
+  then gets their average additions times the part of the day that was closed, to the nearest
+  thousandth. No other day gets unseen demand.
 
 **Pace**
-- Pace counts a flight on its latest whole day, and the others that have reached that day on the
-  same one. `usual_net` is their average then, to the nearest thousandth.
+- Pace counts a flight on its latest whole day. Of the flights that it's compared with, it counts
+  those that have reached that day, on the same one. `usual_net` is their average then, to the
+  nearest thousandth.
 - It's `unknown` just when there are too few of those, or none of the flight's own days is over.
   Otherwise it's `on_pace` within either tolerance, `ahead` above both and `behind` below both.
-- For pace and demand, a flight is never compared with itself, with a flight outside the group that's
-  used, or with more than `max_flights`. Which flights are in a group is only tested.
+- The flights that are chosen for pace and demand never include the flight itself or one outside the
+  group that's used, and are at most `max_flights`. Which flights are in a group is only tested, and
+  so is that none is missed or chosen twice.
 
 **Where the proofs stop.** They trust the store's library, and end before a reply is written as JSON.
 Reading a flight's seats from the store is proved. Otherwise, the proofs about reports start from
@@ -137,7 +140,8 @@ flight's fares rests on the check below that no fare is removed.
 group and the nearest flights with the same holidays, and the pages of `/pace`. For those,
 [a test](src/api/drawn.tests) draws flights, groups, holidays and dated events, and compares each
 report with [a plain model](src/api/model.tests). Other tests cover reading requests, that a batch
-is saved whole through crashes and races, and who may call each route.
+is saved whole through crashes and races, who may call each route, and that choosing flights doesn't
+read a route's whole history.
 
 **Checked on every write:** only the feed changes flights and bookings, only managers change groups
 and holidays, those stay within their quotas, and no event, flight or fare is removed.
