@@ -3,6 +3,25 @@
 ## Open questions
 The spec leaves these open. Each says what the service does until the owner decides.
 
+- **Should a flight that was called off still be compared with?** It is, since the feed can't say
+  that one was. Once its passengers are moved, it lowers what's usual for the others, with no warning.
+- **Is a fare open before the feed first mentions it?** Yes, from the start of sales, even if it's
+  added to the flight later, or its first event is `fare_opened`. That flight then lowers others'
+  estimates, as if nobody had wanted the fare. To avoid that, close it as of the start of sales.
+- **Is every addition demand?** Yes, even a passenger who's moved in from another flight, or who
+  changes fare on the same one. So a disrupted flight's passengers can become others' unseen demand.
+- **Should a booking dated long after departure be refused?** It counts on day 0, however late. So
+  if an id is used again a year later, its bookings go to the old flight, and into others' estimates.
+- **Should bookings made while a fare was closed reduce its unseen demand?** They don't. It's added
+  to them in full.
+- **Should more flights be used to fill a day?** Only the nearest `max_flights` are tried, and
+  `compared_with` lists them even if they turn out to be no use. Later flights aren't tried, even for
+  days that they've passed, and a minute's closure rules a flight out for that day. So a day can be
+  `unfilled`, or a pace `unknown`, though another flight could have answered.
+- **Should a cancellation that arrives before its booking wait for it?** It's refused, with its
+  whole batch, and the feed has to send them again in order.
+- **Should a token that's in two roles' lists stop the service from starting?** It doesn't. The token
+  gets just the first of analyst, manager and feed that lists it.
 - **Should an estimate be scaled to how well the flight itself sold?** It isn't. A closed day gets
   the plain average of the flights that stayed open. Fares tend to close on the stronger flights,
   so this is more likely to be low than high.
