@@ -122,11 +122,17 @@ fn nearest(
   var found = List<(Text, Flight)>(), reach = 0s
   while found.size < group.max_flights
       and times.any(span => span.from < departs_at - reach or departs_at + reach < span.until) {
+    invariant every (found_id, peer) in found { is_alike(found_id, peer) }
+
     wider = max(reach * 2, 24h)
     earlier = Span { from: departs_at - wider, until: departs_at - reach }
     later = Span { from: departs_at + reach, until: departs_at + wider }
     for span in overlap(times, [earlier, later]) {
+      invariant every (found_id, peer) in found { is_alike(found_id, peer) }
+
       for (id, other) in take state.ledger.departures(group, span) {
+        invariant every (found_id, peer) in found { is_alike(found_id, peer) }
+
         if is_alike(id, other) { found.push((id, other)) }
       }
     }
