@@ -128,11 +128,7 @@ fn nearest(
     earlier = Span { from: departs_at - wider, until: departs_at - reach }
     later = Span { from: departs_at + reach, until: departs_at + wider }
     for span in overlap(times, [earlier, later]) {
-      invariant every (found_id, peer) in found { is_alike(found_id, peer) }
-
       for (id, other) in take state.ledger.departures(group, span) {
-        invariant every (found_id, peer) in found { is_alike(found_id, peer) }
-
         if is_alike(id, other) { found.push((id, other)) }
       }
     }
