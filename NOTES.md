@@ -23,8 +23,6 @@ The spec leaves these open. Each says what the service does until the owner deci
 9. Everything already stored still opens, and gives the same curves and recorded figures.
 
 ## Other rules
-- A flight is `called_off` only if it was last sent so. It's then nobody's peer, and takes no place in
-  `max_flights` or in a page of `/pace`. It keeps its passengers and its reports, and takes events.
 - If a fare's earliest event is `fare_opened`, it was closed from the start of sales until then.
 - The average that fills a closed day leaves out passengers who came by a flight change.
 - A filled day's unseen demand is reduced, down to zero, by the passengers who booked that fare on

@@ -50,6 +50,12 @@ Managers can also call the analysts' routes. An error is `{"error": code, "messa
 Every query parameter is optional. `/pace` judges `limit` flights a page (20, or up to 50), and
 shows those with `status`. So a page may be empty: pass its `next` as `from` until that's null.
 
+### Called-off flights
+The feed calls a flight off by sending it with `"called_off": true`. That's false when it's left out,
+even on a resend. No flight is compared with a called-off one, and `/pace` doesn't list it, so it
+takes no place in `max_flights` or `limit`. Its own reports still answer, and its events are still
+accepted. Calling it off cancels nobody.
+
 ### Events
 Each event has a `type`, an `id` of its own and the time it happened, `at`.
 

@@ -27,6 +27,11 @@ pub fn choose(
       and every (peer_id, peer) in result.peers { peer_id != id and result.group.has(peer) }
   }
 
+  // **Never called off.** No flight is compared with one that's called off.
+  claim if succeeds {
+    every (_, peer) in result.peers { not peer.called_off }
+  }
+
   calendar = Calendar.of(state, flight)
   group_name = wanted_group else first_group_with(state, flight)
   group = match group_name {
@@ -40,7 +45,7 @@ pub fn choose(
 
   times = times_to_search(state, flight, group, calendar, now)
   peers = nearest(state, flight, group, times, (other_id, other) => {
-    other_id != id and group.has(other) and calendar.matches(other)
+    other_id != id and not other.called_off and group.has(other) and calendar.matches(other)
   })
 
   Comparison { group_name, group, holidays: calendar.during.keys(), peers }

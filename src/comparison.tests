@@ -95,6 +95,16 @@ test "a holiday's few peers are found without reading the rest of the route's hi
     == "JFK-365-9 JFK-365-12 JFK-365-18"
 }
 
+test "a peer is found beyond years of called-off flights, without reading them" {
+  var state = long_timetable()
+  for (id, flight) in state.ledger.flights.all().to_list() {
+    state.ledger.put_flight(id, Flight { ..flight, called_off: id != "JFK-3640-12" })
+  }
+
+  state.groups.put("daily", Group { routes: [flight_on(0).route] })
+  expect tasks.isolated(limits: search_limits, () => peers(state)) == "JFK-3640-12"
+}
+
 fn pick<T: Copy>(edit rng: Rng, choices: [T]) -> T {
   rng.choice(choices) else panic("there's a choice")
 }

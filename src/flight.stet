@@ -19,7 +19,13 @@ pub type Fares = List<Name>
 pub data Route is Json { origin: Airport, destination: Airport }
 
 // `utc_offset` is the origin's, in minutes, at the time of departure.
-pub data Flight { route: Route, schedule: Schedule, utc_offset: time.Offset, fares: Fares }
+pub data Flight {
+  route: Route,
+  schedule: Schedule,
+  utc_offset: time.Offset,
+  fares: Fares,
+  called_off: Bool = false,
+}
 
 pub fn Flight.has_fare(self, fare: Str) -> Bool { @fares.any(sold => sold == fare) }
 

@@ -22,6 +22,7 @@ pub type SeatKey = (Text, Text, Text)
 
 // `timetable` is by origin, destination, local weekday, local hour and departure. Each flight is
 // also listed with `whichever` as its weekday, its hour or both, for groups that allow them all.
+// It leaves out called-off flights, so that a search for peers needn't read a suspended season.
 pub data FlightIndexes {
   departure: store.Index<Moment>,
   timetable: store.Index<(Text, Text, Int, Int, Moment)>,
@@ -33,6 +34,8 @@ pub FlightIndexes is store.Indexes<Text, Flight> {
   fn add_keys(edit self, _id: Text, flight: Flight) {
     Route { origin, destination } = flight.route
     @departure.add(flight.schedule.departs_at)
+    if flight.called_off { return }
+
     for weekday in [Int(weekday_of(flight)), whichever] {
       for hour in [Int(flight.local_hour()), whichever] {
         @timetable.add((origin, destination, weekday, hour, flight.schedule.departs_at))
@@ -58,7 +61,8 @@ pub fn Ledger.first_departure(self) -> Moment? {
   @flights.all_by(it => it.departure).limit(1).values().first()?.schedule.departs_at
 }
 
-// The flights that depart during a span, and have one of a group's routes, weekdays and hours.
+// The flights that depart during a span, and have one of a group's routes, weekdays and hours. None
+// of them is called off.
 pub fn Ledger.departures(self, group: Group, span: Span) -> List<(Text, Flight)> {
   weekdays = once_each_or_whichever(group.weekdays.map(weekday => Int(weekday)))
   hours = once_each_or_whichever(group.hours.map(hour => Int(hour)))

@@ -30,6 +30,7 @@ pub data TestFlight is json.Json {
   on_sale_at: Text = "2027-01-01T00:00:00Z",
   departs_at: Text = "2027-03-05T12:00:00Z",
   fares: List<Text> = ["Y", "Q"],
+  called_off: Bool? = none,
 }
 
 pub fn put_flight(id: Str, flight: TestFlight = TestFlight {}) -> Reply {

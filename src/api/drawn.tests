@@ -36,6 +36,7 @@ fn draw_flight(edit rng: Rng) -> Flight {
     schedule: Schedule { on_sale_at: departs_at - on_sale_for, departs_at },
     utc_offset: pick(edit rng, [0, 0, 0, -300, 750]),
     fares: pick(edit rng, fares),
+    called_off: rng.chance(0.1),
   }
 }
 
@@ -142,6 +143,7 @@ fn send_flight(edit airline: Airline, id: Str, flight: Flight) {
     on_sale_at: "{flight.schedule.on_sale_at}",
     departs_at: time.Timestamp.of(flight.schedule.departs_at).format_with_offset(flight.utc_offset),
     fares: flight.fares.map(fare => "{fare}"),
+    called_off: flight.called_off,
   })
 
   expect reply.status() == if airline.flights.has(id) { 200 } else { 201 }
@@ -153,6 +155,12 @@ fn retime_a_flight(edit airline: Airline, edit rng: Rng) {
   var flight = airline.flight(id)
   flight.schedule.departs_at += pick(edit rng, [-24h, -6h, 6h, 24h])
   send_flight(edit airline, id, flight)
+}
+
+fn call_off_or_restore_a_flight(edit airline: Airline, edit rng: Rng) {
+  id = pick(edit rng, airline.flights.keys())
+  flight = airline.flight(id)
+  send_flight(edit airline, id, Flight { ..flight, called_off: not flight.called_off })
 }
 
 // Defines or replaces some groups and holidays.
@@ -229,7 +237,7 @@ fn check_pace_pages(airline: Airline, group: Text?, status: Str) {
   var expected = List<PaceLine>()
   for id, flight in airline.flights {
     Schedule { on_sale_at, departs_at } = flight.schedule
-    if not (on_sale_at <= now < departs_at) { continue }
+    if flight.called_off or not (on_sale_at <= now < departs_at) { continue }
     pace = airline.pace(id, airline.compare(id, group, now) else continue, now)
     if status == "" or status == pace.status {
       expected.push(PaceLine { flight: id, departs_at, pace: Flat(pace) })
@@ -273,6 +281,7 @@ test "the reports on a drawn airline agree with a plain model" (seed: u64) {
       send_events(edit airline, edit rng, round)
       if round == 1 {
         retime_a_flight(edit airline, edit rng)
+        call_off_or_restore_a_flight(edit airline, edit rng)
         power_loss()
         start([])
       }

@@ -35,6 +35,7 @@ data FlightJson is Json {
   on_sale_at: Moment,
   departs_at: ZonedTime,
   fares: Fares,
+  called_off: Bool = false,
 }
 
 fn FlightJson.of(flight: Flight) -> FlightJson {
@@ -44,6 +45,7 @@ fn FlightJson.of(flight: Flight) -> FlightJson {
     on_sale_at: flight.schedule.on_sale_at,
     departs_at: ZonedTime { moment: flight.schedule.departs_at, offset: flight.utc_offset },
     fares: flight.fares,
+    called_off: flight.called_off,
   }
 }
 
@@ -58,6 +60,7 @@ fn FlightJson.to_flight(self) -> Flight {
     schedule: Schedule { on_sale_at: @on_sale_at, departs_at: @departs_at.moment },
     utc_offset: @departs_at.offset,
     fares: @fares,
+    called_off: @called_off,
   }
 }
 

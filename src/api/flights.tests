@@ -40,3 +40,13 @@ test "a fare can be added but not removed" {
     expect put_flight("A").status() == 409
   })
 }
+
+test "a flight shows that it's called off only if it was last sent so" {
+  with_server(() => {
+    for called_off in [none, some(true), none, some(true), some(false)] {
+      expected = "{called_off else false}"
+      expect put_flight("A", TestFlight { called_off }).json_at("called_off") == expected
+      expect as_analyst().get("/flights/A").json_at("called_off") == expected
+    }
+  })
+}

@@ -77,6 +77,7 @@ pub fn Airline.compare(self, id: Str, wanted: Text?, now: Moment) -> Comparison?
   group = chosen?.value else Group { routes: [flight.route], weekdays }
   var peers = List<(Moment, Text)>()
   for other_id, other in @flights {
+    if other.called_off { continue }
     is_alike = other_id != id and is_in(other, group) and @holidays_of(other) == holidays
     if is_alike and latest_whole_day(other, now) <= latest_whole_day(flight, now) {
       peers.push((other.schedule.departs_at, other_id))

@@ -82,8 +82,8 @@ data PaceLine is Json { flight: Text, departs_at: Moment, pace: Flat<Pace> }
 data PacePage { flights: List<PaceLine>, next: Text? }
 PacePage is Json { writes_null = true }
 
-// Lists the flights that are on sale. `status` is applied to each page once it's been chosen, so
-// that one request never judges more than `limit` flights.
+// Lists the flights that are on sale and not called off. `status` is applied to each page once it's
+// been chosen, so that one request never judges more than `limit` flights.
 fn list_pace(_: Analyst, request: Request, query: PaceQuery) -> PacePage {
   now = Clock.now()
   database.read(request, state => {
@@ -95,8 +95,9 @@ fn list_pace(_: Analyst, request: Request, query: PaceQuery) -> PacePage {
 
     upcoming = state.ledger.flights.all_by(it => it.departure).after(now)
     page = upcoming.page<(Text, Flight)>(query.from, query.limit, (id, flight) => {
-      is_left_out =
-        flight.schedule.on_sale_at > now or (only_group is some(group) and not group.has(flight))
+      is_left_out = flight.called_off
+        or flight.schedule.on_sale_at > now
+        or (only_group is some(group) and not group.has(flight))
       if is_left_out { none } else { (id, flight) }
     })
 

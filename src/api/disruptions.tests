@@ -1,0 +1,129 @@
+// The owner's cases of disruptions and feed slips, which mustn't skew the figures.
+import json
+import server/scenarios { Reply, kill, start }
+import /src/event { Booking, Event, FareEvent, FlightChange }
+import /src/flight { Name }
+import /src/main { TestFlight, as_analyst, as_manager, post_events, put_flight, with_server }
+
+with scenarios
+
+// One route's weekly flights. C departed a week before a scene starts, and D and E are on sale.
+table Weekly | weeks_from_now: Int {
+  a          | -3
+  b          | -2
+  c          | -1
+  d          | 1
+  e          | 2
+}
+
+const scene_start = Moment.from_seconds(1_803_891_600)
+
+fn Weekly.departure(self) -> Moment { scene_start + 168h * @weeks_from_now }
+
+// The time that's this many hours into one of the flight's days.
+fn Weekly.at(self, day: Int, hour: Int = 12) -> Moment {
+  @departure() - 24h * (day + 1) + 1h * hour
+}
+
+fn Weekly.put(self, called_off: Bool? = none) -> Reply {
+  put_flight(@name, TestFlight {
+    on_sale_at: "{@departure() - 24h * 30}",
+    departs_at: "{@departure()}",
+    called_off,
+  })
+}
+
+fn with_flown_flights(scene: fn()) {
+  with_server(() => {
+    for flight in [Weekly.a, :b, :c] { expect flight.put().status() == 201 }
+    scene()
+  })
+}
+
+fn send(event: Event) { expect post_events([event]).int_at("recorded") == 1 }
+
+fn booking(flight: Weekly, count: Int, at: Moment, fare: Str = "Q") -> Booking {
+  id = "{flight.name}-{fare}-{at.micros()}"
+  passengers = List.filled_by(count, i => Name("p{i}"))
+  Booking { id, at, booking: id, passengers, flight: flight.name, fare }
+}
+
+fn book(flight: Weekly, count: Int, day: Int, hour: Int = 12, fare: Str = "Q") {
+  send(:booking(booking(flight, count, flight.at(day, hour), fare)))
+}
+
+// Moves all of a booking's passengers to Q on another flight.
+fn change(booked: Booking, to: Weekly, at: Moment) -> Event {
+  :flight_change(FlightChange {
+    id: "move-{booked.id}",
+    at,
+    booking: booked.booking,
+    passengers: booked.passengers,
+    from: booked.flight,
+    to: to.name,
+    fare: "Q",
+  })
+}
+
+fn fare_event(flight: Weekly, at: Moment) -> FareEvent {
+  FareEvent { id: "fare-{flight.name}-{at.micros()}", at, flight: flight.name, fare: "Q" }
+}
+
+fn close_on_day_5(flight: Weekly, from_hour: Int = 0, until_hour: Int = 24) {
+  send(:fare_closed(fare_event(flight, flight.at(5, from_hour))))
+  send(:fare_opened(fare_event(flight, flight.at(5, until_hour))))
+}
+
+fn report(flight: Weekly, path: Str) -> Reply { as_analyst().get("/flights/{flight.name}/{path}") }
+
+fn unseen(flight: Weekly) -> Text { report(flight, "demand/Q").json_at("total.unseen") }
+
+fn expect_c(peers: List<Text>, unseen_demand: Str, usual_net: Str, status: Str) {
+  for path in ["pace", "demand", "demand/Q"] {
+    expect report(:c, path).json_at("compared_with.flights") == json.encode(peers)
+  }
+
+  pace = report(:c, "pace")
+  expect pace.json_at("usual_net") == usual_net and pace.text_at("status") == status
+  expect unseen(:c) == unseen_demand
+}
+
+test "a flight is nobody's peer while it's called off, and takes no place in max_flights" {
+  with_flown_flights(() => {
+    book(:a, 10, day: 5)
+    book(:c, 10, day: 9, fare: "Y")
+    close_on_day_5(:c)
+    expect_c(["a", "b"], unseen_demand: "5.000", usual_net: "5.000", status: "ahead")
+
+    expect Weekly.b.put(called_off: true).status() == 200
+    expect_c(["a"], unseen_demand: "10.000", usual_net: "10.000", status: "on_pace")
+    kill()
+    start([])
+    expect_c(["a"], unseen_demand: "10.000", usual_net: "10.000", status: "on_pace")
+
+    expect Weekly.b.put().status() == 200
+    expect_c(["a", "b"], unseen_demand: "5.000", usual_net: "5.000", status: "ahead")
+
+    expect Weekly.b.put(called_off: true).status() == 200
+    nearest = `{"routes":[{"origin":"LHR","destination":"JFK"}],"max_flights":1}`
+    expect as_manager().put("/groups/nearest", nearest).status() == 201
+    expect_c(["a"], unseen_demand: "10.000", usual_net: "10.000", status: "on_pace")
+  })
+}
+
+test "a called-off flight leaves /pace, but keeps its reports and passengers, and takes events" {
+  with_flown_flights(() => {
+    for flight in [Weekly.d, :e] { expect flight.put().status() == 201 }
+    booked = booking(:d, 1, scene_start - 2h)
+    send(:booking(booked))
+    expect Weekly.d.put(called_off: true).status() == 200
+
+    page = as_analyst().get("/pace?limit=1")
+    expect page.text_at("flights.0.flight") == "e" and page.json_at("next") == "null"
+    for path in ["curve", "demand", "pace"] { expect report(:d, path).status() == 200 }
+    expect report(:d, "pace").json_at("compared_with.flights") == `["a","b","c"]`
+
+    send(change(booked, to: :e, at: scene_start - 1h))
+    book(:d, 1, day: 9)
+  })
+}
