@@ -23,7 +23,6 @@ The spec leaves these open. Each says what the service does until the owner deci
 9. Everything already stored still opens, and gives the same curves and recorded figures.
 
 ## Other rules
-- If a fare's earliest event is `fare_opened`, it was closed from the start of sales until then.
 - The average that fills a closed day leaves out passengers who came by a flight change.
 - A filled day's unseen demand is reduced, down to zero, by the passengers who booked that fare on
   that day, strictly inside a closure, even if they later canceled.

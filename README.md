@@ -69,6 +69,12 @@ Each event has a `type`, an `id` of its own and the time it happened, `at`.
 A batch has at most 1,000 events, 5,000 passengers and 1 MiB, and is safe to send again. If one of
 its events is refused, none is saved, and a 409 says which and why ([the codes](src/refusal.stet)).
 
+If a fare's earliest event, by `at`, is `fare_opened`, the fare was closed from the start of sales
+until then. A fare with no events is open throughout, even one that's added to the flight later. So:
+- **Send `fare_opened` when you add a fare** to a flight that's already on sale.
+- **Don't send a first `fare_opened` just to confirm that a fare is open,** unless it's dated at the
+  start of sales.
+
 ### Groups and holidays
 
     curl -X PUT 127.0.0.1:8080/groups/weekend -H "Authorization: Bearer $MANAGER" --json '{

@@ -6,14 +6,15 @@ pub data FareChange { at: Moment, is_open: Bool }
 
 pub data Closure is Json { from: Moment, until: Moment }
 
-// Returns the stretches of a flight's sales so far for which a fare was closed. It's open until
-// it's first closed, and a change to the state that it's already in means nothing.
+// Returns the stretches of a flight's sales so far for which a fare was closed. It starts open,
+// unless its first change opens it, and a change to the state that it's already in means nothing.
 pub fn closures(changes: [FareChange], schedule: Schedule, now: Moment) -> List<Closure> {
   require changes.map(change => change.at).is_sorted()
   claim are_apart(result)
 
   // **Just when it was closed.** A time is in a closure only if the latest change by then closed
-  // the fare, and no such time in the flight's sales so far is left out.
+  // the fare, or there's none yet and the earliest opens it. No such time in the flight's sales so
+  // far is left out.
   claim every at: Moment {
     covers(result, at)
       == (schedule.on_sale_at <= at
@@ -24,6 +25,10 @@ pub fn closures(changes: [FareChange], schedule: Schedule, now: Moment) -> List<
 
   end = min(schedule.departs_at, now)
   var found = List<Closure>()
+  if first_opening(changes) is some(opened_at) and schedule.on_sale_at < min(opened_at, end) {
+    found.push(Closure { from: schedule.on_sale_at, until: min(opened_at, end) })
+  }
+
   for index, change in changes {
     invariant are_apart(found)
     invariant every at: Moment {
@@ -45,6 +50,13 @@ pub fn closures(changes: [FareChange], schedule: Schedule, now: Moment) -> List<
   }
 
   found
+}
+
+// Returns the time of the earliest change, if it opened the fare. Of several then, the last stands.
+fn first_opening(changes: [FareChange]) -> Moment? {
+  first = try changes.first()
+  standing = try changes.last_where(change => change.at == first.at)
+  if standing.is_open { standing.at } else { none }
 }
 
 // How much of a day these closures cover. They have to be in order, as `closures` returns them.
@@ -103,5 +115,14 @@ spec fn covers(stretches: [Closure], at: Moment) -> Bool {
 }
 
 spec fn is_closed_at(changes: [FareChange], at: Moment) -> Bool {
-  changes.last_where(change => change.at <= at) is some(latest) and not latest.is_open
+  match changes.last_where(change => change.at <= at) {
+    some(latest) => not latest.is_open
+    none => starts_closed(changes)
+  }
+}
+
+spec fn starts_closed(changes: [FareChange]) -> Bool {
+  changes.first() is some(first)
+    and changes.last_where(change => change.at <= first.at) is some(earliest)
+    and earliest.is_open
 }

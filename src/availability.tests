@@ -24,12 +24,34 @@ test "closures are joined, and lie within the flight's sales" {
     == [Closure { from: departure - 60h, until: departure - 45h }]
 }
 
+fn closed_hours_before(changes: [FareChange], now: Moment = departure + 5h) -> List<(Int, Int)> {
+  closures(changes, sixty_hours, now).map(closure => {
+    ((departure - closure.from).seconds() / 3600, (departure - closure.until).seconds() / 3600)
+  })
+}
+
+test "a fare that's first opened was closed until then, within the flight's sales so far" {
+  expect closed_hours_before([]) == []
+  expect closed_hours_before([change(40, true), change(30, true)]) == [(60, 40)]
+  expect closed_hours_before([change(each(60, 61), true), change(30, true)]) == []
+  expect closed_hours_before([change(-2, true)]) == [(60, 0)]
+  expect closed_hours_before([change(40, true)], now: departure - 41h) == [(60, 41)]
+  expect closed_hours_before([change(40, true)], now: departure - 61h) == []
+}
+
+test "of a fare's earliest changes, only the one that stands says how it started" {
+  expect closed_hours_before([change(40, false), change(40, true)]) == [(60, 40)]
+  expect closed_hours_before([change(40, true), change(40, false)]) == [(40, 0)]
+}
+
 test "closed time agrees with looking at each hour" (sent: List<(HoursBefore, Bool)>) {
   changes = sent.map(((hours, is_open)) => change(hours, is_open)).sorted_by(sample => sample.at)
+  earliest = changes.filter(sample => changes.all(other => sample.at <= other.at))
+  starts_open = earliest.last()?.is_open != true
   var closed_hours = [0, 0, 0]
   for hour in 0..60 {
     latest = changes.last_where(sample => sample.at < departure - 1h * hour - 30m)
-    if latest?.is_open == false { closed_hours[hour / 24] += 1 }
+    if not (latest?.is_open else starts_open) { closed_hours[hour / 24] += 1 }
   }
 
   for day in 0..3 {

@@ -1,6 +1,7 @@
 // The owner's cases of disruptions and feed slips, which mustn't skew the figures.
 import json
 import server/scenarios { Reply, kill, start }
+import /src/availability { Closure }
 import /src/event { Booking, Event, FareEvent, FlightChange }
 import /src/flight { Name }
 import /src/main { TestFlight, as_analyst, as_manager, post_events, put_flight, with_server }
@@ -125,5 +126,24 @@ test "a called-off flight leaves /pace, but keeps its reports and passengers, an
 
     send(change(booked, to: :e, at: scene_start - 1h))
     book(:d, 1, day: 9)
+  })
+}
+
+fn closures(flight: Weekly) -> List<Closure> {
+  json.decode<List<Closure>>(report(flight, "demand/Q").json_at("closures"))
+}
+
+test "a fare that opens late was closed from the start of sales, until an earlier event arrives" {
+  with_flown_flights(() => {
+    book(:a, 10, day: 5)
+    (midday, opened_at) = (Weekly.b.at(5), Weekly.b.at(5, hour: 24))
+    send(:fare_opened(fare_event(:b, opened_at)))
+    close_on_day_5(:c)
+    expect unseen(:c) == "10.000" and unseen(:b) == "10.000"
+    expect closures(:b) == [Closure { from: Weekly.b.departure() - 24h * 30, until: opened_at }]
+
+    send(:fare_closed(fare_event(:b, midday)))
+    expect closures(:b) == [Closure { from: midday, until: opened_at }]
+    expect unseen(:b) == "5.000"
   })
 }

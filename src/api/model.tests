@@ -229,10 +229,16 @@ fn Airline.closures(self, id: Str, fare: Str, now: Moment) -> List<Closure> {
   changes.sort_by(change => change.0)
   (start, end) = (@flight(id).schedule.on_sale_at, min(@flight(id).schedule.departs_at, now))
 
+  // It starts closed if what stands at the earliest instant is an opening.
+  var starts_closed = false
+  for (at, closes) in changes {
+    if at == changes[0].0 { starts_closed = not closes }
+  }
+
   // The times at which it closed, opened, closed and so on.
   var turns = List<Moment>()
   for at in ([start] + changes.map(change => change.0)).filter(at => start <= at < end) {
-    is_closed = changes.last_where(change => change.0 <= at)?.1 else false
+    is_closed = changes.last_where(change => change.0 <= at)?.1 else starts_closed
     if is_closed == (turns.size % 2 == 0) { turns.push(at) }
   }
 
