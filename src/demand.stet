@@ -5,7 +5,7 @@ import json { Json }
 import ./availability { Closure, are_apart, closed_micros, time_closed, was_closed_on }
 import ./curve { added_by, are_within_sales }
 import ./group { FlightCount }
-import ./schedule { Day, Schedule, cutoff, day_at, has_reached, is_by, micros_per_day }
+import ./schedule { Day, Schedule, cutoff, day_at, has_reached, is_by, is_on, micros_per_day }
 import ./seat { Hold }
 
 // One fare on one flight.
@@ -153,6 +153,13 @@ fn FareSales.additions(self, day: Day) -> Size {
   @holds.count(hold => @schedule.day_of(hold.added.at) == day)
 }
 
+// A passenger who was moved here says nothing about how many wanted this fare on this day.
+fn FareSales.bookings(self, day: Day) -> Size {
+  claim result == booked_on(self, day)
+
+  @holds.count(hold => not hold.added.is_change and @schedule.day_of(hold.added.at) == day)
+}
+
 // Returns what was sold by the peers whose fare was open all that day, and how many those are. A
 // peer that went on sale during the day is left out, since it would lower the average.
 fn total_open_peers(peers: [FareSales], day: Day, now: Moment) -> (Size, Size) {
@@ -163,7 +170,7 @@ fn total_open_peers(peers: [FareSales], day: Day, now: Moment) -> (Size, Size) {
   for peer in peers {
     is_whole_day = day < peer.schedule.first_day() and peer.schedule.has_completed(day, now)
     if is_whole_day and closed_micros(peer.closures, peer.schedule, day) == 0 {
-      sold += peer.additions(day)
+      sold += peer.bookings(day)
       count += 1
     }
   }
@@ -238,6 +245,10 @@ spec fn added_on(fare: FareSales, day: Int) -> Int {
   )
 }
 
+spec fn booked_on(fare: FareSales, day: Int) -> Int {
+  fare.holds.count(hold => not hold.added.is_change and is_on(fare.schedule, day, hold.added.at))
+}
+
 spec fn stayed_open(fare: FareSales, day: Int, now: Moment) -> Bool {
   has_reached(fare.schedule, day + 1, now)
     and has_reached(fare.schedule, day, now)
@@ -245,5 +256,5 @@ spec fn stayed_open(fare: FareSales, day: Int, now: Moment) -> Bool {
 }
 
 spec fn sold_while_open(peers: [FareSales], day: Int, now: Moment) -> Int {
-  peers.sum(peer => if stayed_open(peer, day, now) { added_on(peer, day) } else { 0 })
+  peers.sum(peer => if stayed_open(peer, day, now) { booked_on(peer, day) } else { 0 })
 }

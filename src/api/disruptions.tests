@@ -147,3 +147,16 @@ test "a fare that opens late was closed from the start of sales, until an earlie
     expect unseen(:b) == "5.000"
   })
 }
+
+test "passengers who were moved onto a peer count in its pace, but fill no closed day" {
+  with_flown_flights(() => {
+    for flight in [Weekly.a, :b] { book(flight, 10, day: 5) }
+    moved = booking(:a, 6, Weekly.a.at(9), fare: "Y")
+    send(:booking(moved))
+    send(change(moved, to: :b, at: Weekly.b.at(5)))
+    close_on_day_5(:c)
+
+    expect_c(["a", "b"], unseen_demand: "10.000", usual_net: "13.000", status: "behind")
+    expect report(:b, "demand/Q").int_at("total.recorded") == 16
+  })
+}

@@ -263,6 +263,11 @@ fn Airline.sold(self, id: Str, fare: Str, day: Int) -> Int {
   @moves(id, fare).count(move => move.joins and move.day == day)
 }
 
+// The passengers who came by a booking, and not by a flight change.
+fn Airline.booked(self, id: Str, fare: Str, day: Int) -> List<Move> {
+  @moves(id, fare).filter(move => move.joins and not move.is_change and move.day == day)
+}
+
 pub data Demand is Json { recorded: Int, unseen: Amount, estimated: Amount }
 
 pub fn Demand.new(recorded: Int, unseen: Amount) -> Demand {
@@ -301,7 +306,7 @@ pub fn Airline.demand(self, id: Str, fare: Str, chosen: Comparison, now: Moment)
       status = "unfilled"
     } else if closed > 0 {
       status = "filled"
-      sold = open.sum(peer => @sold(peer, fare, day))
+      sold = open.sum(peer => @booked(peer, fare, day).size)
       unseen = Amount.from_ratio(sold * closed, open.size * 24h.micros(), :half_up)
         else panic("it's small")
     }
