@@ -23,9 +23,6 @@ The spec leaves these open. Each says what the service does until the owner deci
 9. Everything already stored still opens, and gives the same curves and recorded figures.
 
 ## Other rules
-- The average that fills a closed day leaves out passengers who came by a flight change.
-- A filled day's unseen demand is reduced, down to zero, by the passengers who booked that fare on
-  that day, strictly inside a closure, even if they later canceled.
 - A new booking, or a change onto a flight, that's dated over 48 hours after that flight departs gets
   409 `after_departure`.
 - If another refusal applies to an event as well as `after_departure`, the other is given. A late

@@ -100,10 +100,25 @@ holidays as it does, or like it during none. A holiday without `airports` applie
   `moved_out` and `moved_in` say how many of each were changes.
 - **Pace** compares net bookings at the end of the flight's latest whole day with the other flights'
   average on the same day before their own departures.
-- **Unseen demand** on a day is the average additions of the flights on which the fare was open all
-  of that day, times the part of the day for which it was closed. Estimated demand is recorded
-  additions plus that. A closed day gets nothing while it's `pending` (not over yet), or if it's
-  `unfilled` (too few flights stayed open). So an estimate with `unfilled_days` is likely to be low.
+- **Unseen demand** on a day is the average sales of the flights on which the fare was open all of
+  that day, times the part of the day for which it was closed. The flight's own sales in that fare,
+  on that day and strictly inside a closure, are then taken off. That stops at zero, and nothing
+  carries over to another day. Sales here are passengers who came by a `booking`, even if they later
+  canceled, and not by a `flight_change`.
+- **Estimated demand** is recorded additions, of both kinds, plus unseen demand. A closed day gets
+  none while it's `pending` (not over yet), or if it's `unfilled` (too few flights stayed open). So
+  an estimate with `unfilled_days` is likely to be low.
+
+### What limits an estimate
+- It isn't scaled to how well the flight itself sold. Fares tend to close on the stronger flights,
+  so that makes it more likely to be low than high.
+- Only the nearest `max_flights` are tried, and `compared_with` lists them even if they're no use.
+  Flights with more days left aren't tried, and a minute's closure rules a flight out for that day.
+  So a day can be `unfilled`, or a pace `unknown`, though another flight could have answered.
+- Demand is counted before cancellations.
+- A cancellation and a new booking on one flight, as for a change of fare, is a new addition.
+- Each fare is estimated alone. Someone who found one closed and bought a dearer one may be counted
+  twice in the flight's total.
 
 ## What's proved
 **Events**

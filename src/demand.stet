@@ -133,7 +133,8 @@ fn estimate(
   }
 
   unseen: Bookings = if status is :filled {
-    share_of_average(sold, open_flights, closed)
+    seen = Bookings.units(1000 * fare.bookings_while_closed(day))
+    max(share_of_average(sold, open_flights, closed) - seen, 0)
   } else {
     0
   }
@@ -158,6 +159,17 @@ fn FareSales.bookings(self, day: Day) -> Size {
   claim result == booked_on(self, day)
 
   @holds.count(hold => not hold.added.is_change and @schedule.day_of(hold.added.at) == day)
+}
+
+// A closure's ends are left out, since the sale that closes a fare often has the closure's time.
+fn FareSales.bookings_while_closed(self, day: Day) -> Size {
+  claim result == booked_while_closed(self, day)
+
+  @holds.count(hold => {
+    not hold.added.is_change
+      and @schedule.day_of(hold.added.at) == day
+      and @closures.any(closure => closure.from < hold.added.at < closure.until)
+  })
 }
 
 // Returns what was sold by the peers whose fare was open all that day, and how many those are. A
@@ -201,6 +213,7 @@ spec fn is_estimate(
   is_over = has_reached(fare.schedule, day, now)
   sold = sold_while_open(peers, day, now)
   closed = time_closed(fare.closures, fare.schedule, day)
+  seen = booked_while_closed(fare, day)
 
   // **Kept apart.** No estimate gets into the recorded figure.
   is_kept_apart = on_day.recorded == added_on(fare, day)
@@ -219,10 +232,16 @@ spec fn is_estimate(
   // rounded to thousandths.
   is_bounded = (2 * on_day.unseen.units - 1) * open_flights <= 2000 * sold
 
-  // **Nothing held back.** It adds that average, times the part of the day that was closed.
+  // **Nothing held back.** It adds that average, times the part of the day that was closed, less
+  // what was booked inside a closure.
   is_exact = (closed_seconds - 1) * 1_000_000 < closed <= closed_seconds * 1_000_000
     and (status is not :filled
-      or is_rounded(on_day.unseen.units, 1000 * sold * closed, open_flights * 86_400_000_000))
+      or is_remainder(
+        on_day.unseen.units,
+        1000 * seen,
+        1000 * sold * closed,
+        open_flights * 86_400_000_000,
+      ))
 
   is_kept_apart and has_right_status and is_bounded and (is_exact or not are_apart(fare.closures))
 }
@@ -230,6 +249,16 @@ spec fn is_estimate(
 // `whole` is the whole number nearest to this fraction, or the higher of two that are as near.
 spec fn is_rounded(whole: Int, numerator: Int, denominator: Int) -> Bool {
   (2 * whole - 1) * denominator <= 2 * numerator < (2 * whole + 1) * denominator
+}
+
+// `left` is what remains of this rounded fraction once `taken` is taken off, or zero if nothing
+// does.
+spec fn is_remainder(left: Int, taken: Int, numerator: Int, denominator: Int) -> Bool {
+  if left == 0 {
+    2 * numerator < (2 * taken + 1) * denominator
+  } else {
+    left > 0 and is_rounded(left + taken, numerator, denominator)
+  }
 }
 
 spec fn is_sum(sum: Demand, points: [Point]) -> Bool {
@@ -247,6 +276,14 @@ spec fn added_on(fare: FareSales, day: Int) -> Int {
 
 spec fn booked_on(fare: FareSales, day: Int) -> Int {
   fare.holds.count(hold => not hold.added.is_change and is_on(fare.schedule, day, hold.added.at))
+}
+
+spec fn booked_while_closed(fare: FareSales, day: Int) -> Int {
+  fare.holds.count(hold => {
+    not hold.added.is_change
+      and is_on(fare.schedule, day, hold.added.at)
+      and fare.closures.any(closure => closure.from < hold.added.at < closure.until)
+  })
 }
 
 spec fn stayed_open(fare: FareSales, day: Int, now: Moment) -> Bool {

@@ -52,3 +52,21 @@ test "a closed day isn't filled before it's over, or from too few flights" {
   expect estimate(closed, open_peers(), 2, 3, departure).status == :unfilled
   expect estimate(closed, open_peers(), 2, 3, departure).on_day.estimated == 1
 }
+
+test "a booking inside a closure is taken off even if it's canceled, but a flight change isn't" {
+  var closed = fare(0, sold: [60, 60], closed: [(100, 0)])
+  closed.holds[0].removed = Movement { at: departure - 59h }
+  closed.holds[1].added.is_change = true
+  expect estimate(closed, open_peers(), 2, 1, departure).on_day == Demand(2, 1.5)
+}
+
+test "sales at the end of a day inside a closure are taken off that day, and no other" {
+  closed = fare(0, sold: [48, 48, 48, 48], closed: [(100, 0)])
+  unseen = [3, 2, 1].map(day => estimate(closed, open_peers(), day, 1, departure).on_day.unseen)
+  expect unseen == [0.5, 0, 0.5]
+}
+
+test "a booking at or after departure is inside no closure" {
+  closed = fare(0, sold: [0, -1], closed: [(100, 0)])
+  expect estimate(closed, open_peers(), 0, 1, departure + 5h).on_day == Demand(2, 0.5)
+}

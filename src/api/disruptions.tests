@@ -160,3 +160,35 @@ test "passengers who were moved onto a peer count in its pace, but fill no close
     expect report(:b, "demand/Q").int_at("total.recorded") == 16
   })
 }
+
+test "sales during a closure are taken off its unseen demand, which stops at zero" {
+  (sold, total) = each(
+    (4, `{"recorded":4,"unseen":6.000,"estimated":10.000}`),
+    (12, `{"recorded":12,"unseen":0.000,"estimated":12.000}`),
+  )
+
+  with_flown_flights(() => {
+    for flight in [Weekly.a, :b] { book(flight, 10, day: 5) }
+    close_on_day_5(:c)
+    book(:c, sold, day: 5)
+
+    demand = report(:c, "demand/Q")
+    expect demand.json_at("total") == total
+    expect demand.int_at("days.25.days_before") == 5
+      and demand.text_at("days.25.status") == "filled"
+  })
+}
+
+test "a sale at the instant that a fare closes or opens isn't taken off" {
+  with_flown_flights(() => {
+    for flight in [Weekly.a, :b] { book(flight, 10, day: 5) }
+    close_on_day_5(:c, from_hour: 6, until_hour: 18)
+    for (count, hour) in [(2, 6), (1, 12), (3, 18)] { book(:c, count, 5, hour) }
+    total = `{"recorded":6,"unseen":4.000,"estimated":10.000}`
+    expect report(:c, "demand/Q").json_at("total") == total
+
+    // Closing it again starts no new closure, so the sale at hour 12 is still inside one.
+    send(:fare_closed(fare_event(:c, Weekly.c.at(5, hour: 12))))
+    expect report(:c, "demand/Q").json_at("total") == total
+  })
+}

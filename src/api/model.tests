@@ -99,7 +99,7 @@ fn day_of(flight: Flight, at: Moment) -> Int {
 }
 
 // One passenger joining or leaving a flight.
-data Move { day: Int, fare: Text, joins: Bool, is_change: Bool }
+data Move { at: Moment, day: Int, fare: Text, joins: Bool, is_change: Bool }
 
 fn Airline.moves(self, id: Str, only_fare: Text?) -> List<Move> {
   var moves = List<Move>(), fares = Map<Text, Text>()
@@ -122,6 +122,7 @@ fn Airline.moves(self, id: Str, only_fare: Text?) -> List<Move> {
       who = "{booking} {passenger}"
       if new_fare is some(fare) { fares[who] = fare }
       moves.push(Move {
+        at,
         day: day_of(@flight(id), at),
         fare: fares.get(who) else panic("they joined first"),
         joins: new_fare is not none,
@@ -309,6 +310,13 @@ pub fn Airline.demand(self, id: Str, fare: Str, chosen: Comparison, now: Moment)
       sold = open.sum(peer => @booked(peer, fare, day).size)
       unseen = Amount.from_ratio(sold * closed, open.size * 24h.micros(), :half_up)
         else panic("it's small")
+      for closure in @closures(id, fare, now) {
+        for move in @booked(id, fare, day) {
+          if closure.from < move.at and move.at < closure.until { unseen -= 1 }
+        }
+      }
+
+      if unseen < 0 { unseen = 0 }
     }
 
     all_unseen += unseen
