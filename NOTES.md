@@ -23,8 +23,6 @@ The spec leaves these open. Each says what the service does until the owner deci
 9. Everything already stored still opens, and gives the same curves and recorded figures.
 
 ## Other rules
-- A new booking, or a change onto a flight, that's dated over 48 hours after that flight departs gets
-  409 `after_departure`.
 - If another refusal applies to an event as well as `after_departure`, the other is given. A late
   event that's already stored still counts, and is still a duplicate when it's sent again.
 - The service won't start, or open its data, if a token is in two roles' lists.

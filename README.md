@@ -68,6 +68,8 @@ Each event has a `type`, an `id` of its own and the time it happened, `at`.
 
 A batch has at most 1,000 events, 5,000 passengers and 1 MiB, and is safe to send again. If one of
 its events is refused, none is saved, and a 409 says which and why ([the codes](src/refusal.stet)).
+A new `booking`, or a `flight_change` onto a flight, is refused as `after_departure` if it's dated
+more than 48 hours after that flight departs.
 
 If a fare's earliest event, by `at`, is `fare_opened`, the fare was closed from the start of sales
 until then. A fare with no events is open throughout, even one that's added to the flight later. So:

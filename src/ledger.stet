@@ -17,6 +17,10 @@ import ./span { Span }
 // How far the feed's clock may be ahead of ours.
 const max_clock_skew = 5m
 
+// How long after departure a passenger can still be added. A later booking is likely to be meant
+// for another flight with the same id.
+const max_lateness = 48h
+
 // A flight, a booking and one of that booking's passengers.
 pub type SeatKey = (Text, Text, Text)
 
@@ -233,6 +237,9 @@ fn Ledger.add(
     seat.add(fare, movement)
     @seats.put(key, seat)
   }
+
+  // This comes last, since any other refusal is given in its place.
+  if movement.at > flight.schedule.departs_at + max_lateness { fail Refusal.after_departure }
 }
 
 fn Ledger.remove(
@@ -401,6 +408,12 @@ spec fn Ledger.sells(self, flight_id: Str, fare: Str, at: Moment) -> Bool {
     and flight.schedule.on_sale_at <= at
 }
 
+// This is only asked of a new event. A stored one may be later, as when its flight has been
+// retimed.
+spec fn Ledger.is_in_time(self, flight_id: Str, at: Moment) -> Bool {
+  @flights.row(flight_id) is some(flight) and at <= flight.schedule.departs_at + 48h
+}
+
 spec fn Ledger.can_add(
   self,
   flight_id: Str,
@@ -409,7 +422,7 @@ spec fn Ledger.can_add(
   fare: Str,
   at: Moment,
 ) -> Bool {
-  @sells(flight_id, fare, at) and every passenger in passengers {
+  @sells(flight_id, fare, at) and @is_in_time(flight_id, at) and every passenger in passengers {
     if @history((flight_id, booking, passenger)).last() is some(hold) {
       hold.removed is some(end) and end.at <= at
     }

@@ -89,3 +89,33 @@ test "a fare's changes may arrive in any order, and of two at one instant the la
     and ledger.closures("B", "Q", schedule, departure) == []
   expect ledger.send(:fare_closed(FareEvent { ..sample, id: "4", fare: "M" })) fails :unknown_fare
 }
+
+test "an event that's too long after departure is refused for any other reason first" {
+  (at, now) = (departure + 49h, departure + 100h)
+  late = Booking { ..booking(), id: "late", at, passengers: ["cy"] }
+  moved = FlightChange { ..change(), at }
+  cases: List<(Event, Refusal)> = [
+    (:booking(late), :after_departure),
+    (:booking(Booking { ..late, id: "booked" }), :id_reused),
+    (:booking(Booking { ..late, at: now + 1h }), :in_the_future),
+    (:booking(Booking { ..late, fare: "M" }), :unknown_fare),
+    (:booking(Booking { ..late, passengers: ["cy", "ann"] }), :already_booked),
+    (:booking(Booking { ..late, passengers: ["cy", "bo"] }), :out_of_order),
+    (:flight_change(moved), :after_departure),
+    (:flight_change(FlightChange { ..moved, to: "A" }), :same_flight),
+    (:flight_change(FlightChange { ..moved, from: "C" }), :unknown_flight),
+    (:flight_change(FlightChange { ..moved, passengers: ["ann", "cy"] }), :not_booked),
+  ]
+
+  bo_leaves = Cancellation { id: "left", at: now, booking: "PNR", passengers: ["bo"], flight: "A" }
+  for (event, reason) in cases {
+    var ledger = booked()
+    expect ledger.record(:cancellation(bo_leaves), now)
+    _ = ledger.record(event, now) catch refusal {
+      expect refusal == reason
+      continue
+    }
+
+    panic("it wasn't refused as {reason}")
+  }
+}

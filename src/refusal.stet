@@ -5,6 +5,7 @@ pub table Refusal   | message: Literal {
   unknown_flight    | "that flight hasn't been sent"
   unknown_fare      | "the flight has no such fare"
   before_sales_open | "a booking can't be older than the start of its flight's sales"
+  after_departure   | "it's dated more than 48 hours after that flight departs"
   in_the_future     | "its time is in the future"
   already_booked    | "a passenger is already booked on that flight"
   not_booked        | "a passenger isn't booked on that flight"

@@ -2,7 +2,7 @@
 import json
 import server/scenarios { Reply, kill, start }
 import /src/availability { Closure }
-import /src/event { Booking, Event, FareEvent, FlightChange }
+import /src/event { Booking, Cancellation, Event, FareEvent, FlightChange }
 import /src/flight { Name }
 import /src/main { TestFlight, as_analyst, as_manager, post_events, put_flight, with_server }
 
@@ -190,5 +190,46 @@ test "a sale at the instant that a fare closes or opens isn't taken off" {
     // Closing it again starts no new closure, so the sale at hour 12 is still inside one.
     send(:fare_closed(fare_event(:c, Weekly.c.at(5, hour: 12))))
     expect report(:c, "demand/Q").json_at("total") == total
+  })
+}
+
+fn net_on_day_0(flight: Weekly) -> Int { report(flight, "curve").int_at("days.30.on_day.net") }
+
+test "nobody joins a flight over 48 hours after it departs, but its other events are accepted" {
+  with_flown_flights(() => {
+    deadline = Weekly.a.departure() + 48h
+    (on_a, on_b) = (booking(:a, 2, deadline), booking(:b, 1, Weekly.b.at(9)))
+    for booked in [on_a, on_b] { send(:booking(booked)) }
+
+    for late in [Event.booking(booking(:a, 2, deadline + 1s)), change(on_b, :a, deadline + 1s)] {
+      refused = post_events([:booking(booking(:a, 5, deadline - 1h)), late])
+      expect refused.status() == 409 and refused.text_at("error") == "after_departure"
+      expect net_on_day_0(:a) == 2 and report(:b, "pace").int_at("net") == 1
+    }
+
+    at = deadline + 24h
+    send(:cancellation(Cancellation {
+      id: "left",
+      at,
+      booking: on_a.booking,
+      passengers: ["p0"],
+      flight: "a",
+    }))
+
+    send(change(Booking { ..on_a, passengers: ["p1"] }, :b, at))
+    send(:fare_closed(fare_event(:a, at)))
+    expect net_on_day_0(:a) == 0
+  })
+}
+
+test "a stored booking that's long after departure still counts, and is still a duplicate" {
+  with_server(() => {
+    late = booking(:a, 2, Weekly.a.departure() + 100h)
+    expect put_flight("a", TestFlight { departs_at: "{late.at}" }).status() == 201
+    send(:booking(late))
+    expect Weekly.a.put().status() == 200
+
+    expect post_events([:booking(late)]).body == `{"recorded":0,"duplicates":1}`
+    expect net_on_day_0(:a) == 2
   })
 }
