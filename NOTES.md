@@ -25,7 +25,6 @@ The spec leaves these open. Each says what the service does until the owner deci
 ## Other rules
 - If another refusal applies to an event as well as `after_departure`, the other is given. A late
   event that's already stored still counts, and is still a duplicate when it's sent again.
-- The service won't start, or open its data, if a token is in two roles' lists.
 - A flight has to be sent before its events. It has 1 to 52 fares, and is on sale for at most 730 days.
 - A flight that's sent again can't drop a fare, or start its sales after one of its bookings. All its
   figures are then counted from the new departure time.

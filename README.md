@@ -6,6 +6,7 @@ demand that went unseen while a fare was closed.
 ## Running it
 Build it with `stet build`, and give it a list of `name:token` pairs, separated by commas, for each
 role. Use random tokens of at least 16 bytes, and don't repeat a name or a token across the lists.
+If a token is in two lists, the service exits with status 2 before it opens its data, and names them.
 
     export FEED=$(openssl rand -hex 16) ANALYST=$(openssl rand -hex 16) MANAGER=$(openssl rand -hex 16)
     FEED_TOKENS=feed:$FEED ANALYST_TOKENS=ana:$ANALYST MANAGER_TOKENS=max:$MANAGER tmp/main &

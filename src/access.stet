@@ -31,10 +31,22 @@ pub Feed is verbs.Caller<Text> {
 pub type Tokens { feed: config.Tokens, analysts: config.Tokens, managers: config.Tokens }
 
 pub fn tokens_from_env() -> Tokens {
-  Tokens {
+  tokens = Tokens {
     feed: config.tokens_from_env("FEED_TOKENS"),
     analysts: config.tokens_from_env("ANALYST_TOKENS"),
     managers: config.tokens_from_env("MANAGER_TOKENS"),
+  }
+
+  check_apart("FEED_TOKENS", tokens.feed, "ANALYST_TOKENS", tokens.analysts)
+  check_apart("FEED_TOKENS", tokens.feed, "MANAGER_TOKENS", tokens.managers)
+  check_apart("ANALYST_TOKENS", tokens.analysts, "MANAGER_TOKENS", tokens.managers)
+  tokens
+}
+
+// A token that's in two lists would silently get just one of their roles.
+fn check_apart(name: Literal, tokens: config.Tokens, other_name: Literal, others: config.Tokens) {
+  if tokens.overlaps(others) {
+    fail config.invalid(name, "it has a token that's also in {other_name}")
   }
 }
 
