@@ -125,8 +125,9 @@ holidays as it does, or like it during none. A holiday without `airports` applie
 
 ## What's proved
 **Events**
-- A new event is accepted just when it fits the flights and seats that are recorded, and isn't dated
-  over five minutes ahead. One whose id is already recorded changes nothing.
+- A new event is accepted just when it fits the flights and seats that are recorded, isn't dated over
+  five minutes ahead, and adds nobody to a flight over 48 hours after it departs. One whose id is
+  already recorded changes nothing.
 - A booking adds each of its passengers once, and a cancellation removes each once. A flight change
   takes each off one flight once, and puts them on the other once. None changes anyone else's seat,
   or whether a fare is open. A fare's event sets just that fare at that time, and changes no seat.
@@ -142,14 +143,16 @@ holidays as it does, or like it during none. A holiday without `airports` applie
 - Net bookings are additions minus cancellations, and to date they're the seats that were held then.
 
 **Demand**
-- Every estimate is its recorded figure plus its unseen one, and is never below the recorded one.
+- Every estimate is its recorded figure plus its unseen one, which is never negative.
 - A day's recorded figure is just its additions. A fare's days have no gap and sum to its totals,
   and its recorded total is all the additions that are stored for it.
-- A fare's closures cover just the times, in its sales so far, when its latest event had closed it.
+- A fare's closures cover just the times, in its sales so far, when its latest event had closed it,
+  and those before its earliest event, if that opens it.
 - A day is filled just when a closure overlaps it, it's over, and enough of the flights that it's
   compared with were on sale, with no closure, for all of the same day before their departures. It
-  then gets their average additions times the part of the day that was closed, to the nearest
-  thousandth. No other day gets unseen demand.
+  then gets their average sales times the part of the day that was closed, to the nearest
+  thousandth, less its own sales that day strictly inside a closure, down to zero. Neither counts
+  flight changes. No other day gets unseen demand.
 
 **Pace**
 - Pace counts a flight on its latest whole day. Of the flights that it's compared with, it counts
@@ -157,9 +160,9 @@ holidays as it does, or like it during none. A holiday without `airports` applie
   nearest thousandth.
 - It's `unknown` just when there are too few of those, or none of the flight's own days is over.
   Otherwise it's `on_pace` within either tolerance, `ahead` above both and `behind` below both.
-- The flights that are chosen for pace and demand never include the flight itself or one outside the
-  group that's used, and are at most `max_flights`. Which flights are in a group is only tested, and
-  so is that none is missed or chosen twice.
+- The flights that are chosen for pace and demand never include the flight itself, a called-off one
+  or one outside the group that's used, and are at most `max_flights`. Which flights are in a group
+  is only tested. So is that none is missed or chosen twice, and that a called-off one takes no place.
 
 **Where the proofs stop.** They trust the store's library, and end before a reply is written as JSON.
 Reading a flight's seats from the store is proved. Otherwise, the proofs about reports start from
@@ -170,8 +173,9 @@ flight's fares rests on the check below that no fare is removed.
 group and the nearest flights with the same holidays, and the pages of `/pace`. For those,
 [a test](src/api/drawn.tests) draws flights, groups, holidays and dated events, and compares each
 report with [a plain model](src/api/model.tests). Other tests cover reading requests, that a batch
-is saved whole through crashes and races, who may call each route, and that choosing flights doesn't
-read a route's whole history.
+is saved whole through crashes and races, which reason a refused event is given, who may call each
+route, that a token in two lists stops the start, and that choosing flights doesn't read a route's
+whole history.
 
 **Checked on every write:** only the feed changes flights and bookings, only managers change groups
 and holidays, those stay within their quotas, and no event, flight or fare is removed.

@@ -232,6 +232,11 @@ spec fn is_estimate(
   // rounded to thousandths.
   is_bounded = (2 * on_day.unseen.units - 1) * open_flights <= 2000 * sold
 
+  // **Not counted twice.** Together with what was sold while it was closed, what it adds is still
+  // within that average.
+  is_counted_once = on_day.unseen == 0
+    or (2 * (on_day.unseen.units + 1000 * seen) - 1) * open_flights <= 2000 * sold
+
   // **Nothing held back.** It adds that average, times the part of the day that was closed, less
   // what was booked inside a closure.
   is_exact = (closed_seconds - 1) * 1_000_000 < closed <= closed_seconds * 1_000_000
@@ -243,7 +248,11 @@ spec fn is_estimate(
         open_flights * 86_400_000_000,
       ))
 
-  is_kept_apart and has_right_status and is_bounded and (is_exact or not are_apart(fare.closures))
+  is_kept_apart
+    and has_right_status
+    and is_bounded
+    and is_counted_once
+    and (is_exact or not are_apart(fare.closures))
 }
 
 // `whole` is the whole number nearest to this fraction, or the higher of two that are as near.
