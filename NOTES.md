@@ -3,12 +3,9 @@
 ## Open questions
 The spec leaves these open. Each says what the service does until the owner decides.
 
-- **Should a first `fare_opened` count if it's dated after departure?** It does, so the fare was
-  closed for all of its sales. If an id is used again a year later, the new flight's bookings are
-  refused, but its `fare_opened` can still close a fare of the old flight that had no events.
-- **Does a closure go on after departure?** No, it ends there, as the report shows it. So a booking
-  that's dated at departure or in the 48 hours after isn't taken off day 0's unseen demand, even if
-  the fare never reopened.
+- **Should a called-off flight go on gaining unseen demand?** It does, in its forecast as in its
+  demand, for as long as a fare is closed. So if the feed closes the fares when it calls a flight
+  off, what would have been to come turns into unseen demand as the days pass.
 
 ## Rules that must always hold
 1. Net bookings equal additions minus cancellations, which is how many passengers hold a seat.
@@ -16,11 +13,16 @@ The spec leaves these open. Each says what the service does until the owner deci
 3. An event that was acknowledged is never lost, and never counted twice.
 4. No day's unseen demand is negative, so estimated demand is never below recorded bookings. It's
    shown apart from them.
-5. Demand is added only while a fare was closed, and only from flights on which it stayed open.
+5. Unseen demand is added only while a fare was closed, and only from flights on which it stayed open.
 6. Flights are compared only at the same number of days before departure.
 7. Only the feed changes flights and bookings, and only managers change groups and holidays.
 8. A called-off flight has no effect on any other flight's comparisons.
 9. Everything already stored still opens, and gives the same curves and recorded figures.
+10. A forecast is never below recorded bookings. Its unseen and to-come parts are never negative, and
+    are shown apart.
+11. No moment of a flight's sales counts as both unseen and to come, and a departed flight has nothing
+    to come.
+12. A day on which a fare was closed adds nothing for that fare to either side of the flight's strength.
 
 ## Other rules
 - If another refusal applies to an event as well as `after_departure`, the other is given. A late
@@ -40,7 +42,14 @@ The spec leaves these open. Each says what the service does until the owner deci
 - If a fare is opened and closed at the same instant, only the event that arrives later counts, also
   as its earliest event. Closing a fare that's already closed starts no new closure.
 - A closure begins no earlier than the start of sales, so a booking at that instant is never inside it.
-- A flight isn't compared with flights that have more days left than it has.
+- A closure ends at departure. So a booking that's dated then or in the 48 hours after isn't taken
+  off day 0's unseen demand, even if the fare never reopened.
+- A fare event that's dated after departure is accepted, but has no effect on any report. That goes
+  by the flight's latest departure time, so the event counts if the flight is put back to it or later.
+- A closure that's still going on reaches only to now. So a booking that's dated ahead isn't taken off
+  a forecast's unseen demand until its time has passed.
+- For pace and demand, a flight isn't compared with flights that have more days left than it has. For
+  a forecast, it's compared only with flights that have departed, which they have from that instant.
 - Of flights that depart equally near to it, the earlier is chosen, and then the first by id.
 - A flight isn't used to fill a day unless it has that fare and was on sale for all of that day.
 - A holiday flight that's in no group is compared across all weekdays.
