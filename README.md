@@ -72,7 +72,8 @@ its events is refused, none is saved, and a 409 says which and why ([the codes](
 A new `booking`, or a `flight_change` onto a flight, is refused as `after_departure` if it's dated
 more than 48 hours after that flight departs.
 
-If a fare's earliest event, by `at`, is `fare_opened`, the fare was closed from the start of sales
+A fare event that's dated after departure is accepted, but has no effect on any report. Otherwise,
+if a fare's earliest event, by `at`, is `fare_opened`, the fare was closed from the start of sales
 until then. A fare with no events is open throughout, even one that's added to the flight later. So:
 - **Send `fare_opened` when you add a fare** to a flight that's already on sale.
 - **Don't send a first `fare_opened` just to confirm that a fare is open,** unless it's dated at the
@@ -147,7 +148,7 @@ holidays as it does, or like it during none. A holiday without `airports` applie
 - A day's recorded figure is just its additions. A fare's days have no gap and sum to its totals,
   and its recorded total is all the additions that are stored for it.
 - A fare's closures cover just the times, in its sales so far, when its latest event had closed it,
-  and those before its earliest event, if that opens it.
+  and those before its earliest event, if that opens it and isn't dated after departure.
 - A day is filled just when a closure overlaps it, it's over, and enough of the flights that it's
   compared with were on sale, with no closure, for all of the same day before their departures. It
   then gets their average sales times the part of the day that was closed, to the nearest

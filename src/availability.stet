@@ -7,25 +7,28 @@ pub data FareChange { at: Moment, is_open: Bool }
 pub data Closure is Json { from: Moment, until: Moment }
 
 // Returns the stretches of a flight's sales so far for which a fare was closed. It starts open,
-// unless its first change opens it, and a change to the state that it's already in means nothing.
+// unless its first change opens it. A change means nothing if it's after departure, or to the state
+// that the fare is already in.
 pub fn closures(changes: [FareChange], schedule: Schedule, now: Moment) -> List<Closure> {
   require changes.map(change => change.at).is_sorted()
   claim are_apart(result)
 
   // **Just when it was closed.** A time is in a closure only if the latest change by then closed
-  // the fare, or there's none yet and the earliest opens it. No such time in the flight's sales so
-  // far is left out.
+  // the fare, or there's none yet and the earliest opens it by departure. No such time in the
+  // flight's sales so far is left out.
   claim every at: Moment {
     covers(result, at)
       == (schedule.on_sale_at <= at
         and at < schedule.departs_at
         and at < now
-        and is_closed_at(changes, at))
+        and is_closed_at(changes, schedule, at))
   }
 
   end = min(schedule.departs_at, now)
   var found = List<Closure>()
-  if first_opening(changes) is some(opened_at) and schedule.on_sale_at < min(opened_at, end) {
+  if first_opening(changes) is some(opened_at)
+      and opened_at <= schedule.departs_at
+      and schedule.on_sale_at < min(opened_at, end) {
     found.push(Closure { from: schedule.on_sale_at, until: min(opened_at, end) })
   }
 
@@ -35,7 +38,7 @@ pub fn closures(changes: [FareChange], schedule: Schedule, now: Moment) -> List<
       covers(found, at)
         == (schedule.on_sale_at <= at < end
           and (index == changes.size or at < changes[index].at)
-          and is_closed_at(changes, at))
+          and is_closed_at(changes, schedule, at))
     }
 
     from = max(change.at, schedule.on_sale_at)
@@ -114,15 +117,16 @@ spec fn covers(stretches: [Closure], at: Moment) -> Bool {
   any closure in stretches { closure.from <= at < closure.until }
 }
 
-spec fn is_closed_at(changes: [FareChange], at: Moment) -> Bool {
+spec fn is_closed_at(changes: [FareChange], schedule: Schedule, at: Moment) -> Bool {
   match changes.last_where(change => change.at <= at) {
     some(latest) => not latest.is_open
-    none => starts_closed(changes)
+    none => starts_closed(changes, schedule)
   }
 }
 
-spec fn starts_closed(changes: [FareChange]) -> Bool {
+spec fn starts_closed(changes: [FareChange], schedule: Schedule) -> Bool {
   changes.first() is some(first)
+    and first.at <= schedule.departs_at
     and changes.last_where(change => change.at <= first.at) is some(earliest)
     and earliest.is_open
 }

@@ -34,9 +34,16 @@ test "a fare that's first opened was closed until then, within the flight's sale
   expect closed_hours_before([]) == []
   expect closed_hours_before([change(40, true), change(30, true)]) == [(60, 40)]
   expect closed_hours_before([change(each(60, 61), true), change(30, true)]) == []
-  expect closed_hours_before([change(-2, true)]) == [(60, 0)]
+  expect closed_hours_before([change(0, true)]) == [(60, 0)]
   expect closed_hours_before([change(40, true)], now: departure - 41h) == [(60, 41)]
   expect closed_hours_before([change(40, true)], now: departure - 61h) == []
+}
+
+test "a change after departure means nothing, even if it's the fare's first" {
+  late = FareChange { at: departure + each(1us, 2h), is_open: each(true, false) }
+  expect closed_hours_before([late]) == []
+  expect closed_hours_before([late], now: departure - 1m) == []
+  expect closed_hours_before([change(40, false), late]) == [(40, 0)]
 }
 
 test "of a fare's earliest changes, only the one that stands says how it started" {
@@ -46,7 +53,8 @@ test "of a fare's earliest changes, only the one that stands says how it started
 
 test "closed time agrees with looking at each hour" (sent: List<(HoursBefore, Bool)>) {
   changes = sent.map(((hours, is_open)) => change(hours, is_open)).sorted_by(sample => sample.at)
-  earliest = changes.filter(sample => changes.all(other => sample.at <= other.at))
+  in_time = changes.filter(sample => sample.at <= departure)
+  earliest = in_time.filter(sample => in_time.all(other => sample.at <= other.at))
   starts_open = earliest.last()?.is_open != true
   var closed_hours = [0, 0, 0]
   for hour in 0..60 {

@@ -148,6 +148,18 @@ test "a fare that opens late was closed from the start of sales, until an earlie
   })
 }
 
+test "a fare that's first opened after departure wasn't closed, unless the flight is put back" {
+  with_flown_flights(() => {
+    (on_sale_at, opened_at) = (Weekly.b.departure() - 24h * 30, Weekly.b.departure() + 1s)
+    send(:fare_opened(fare_event(:b, opened_at)))
+    expect closures(:b) == []
+
+    put_back = TestFlight { on_sale_at: "{on_sale_at}", departs_at: "{opened_at}" }
+    expect put_flight("b", put_back).status() == 200
+    expect closures(:b) == [Closure { from: on_sale_at, until: opened_at }]
+  })
+}
+
 test "passengers who were moved onto a peer count in its pace, but fill no closed day" {
   with_flown_flights(() => {
     for flight in [Weekly.a, :b] { book(flight, 10, day: 5) }

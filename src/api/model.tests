@@ -226,6 +226,8 @@ fn Airline.closures(self, id: Str, fare: Str, now: Moment) -> List<Closure> {
     }
   }
 
+  changes.retain(change => change.0 <= @flight(id).schedule.departs_at)
+
   // Sorting is stable, so of changes at one instant, the one that was sent last stands.
   changes.sort_by(change => change.0)
   (start, end) = (@flight(id).schedule.on_sale_at, min(@flight(id).schedule.departs_at, now))
