@@ -13,12 +13,24 @@ pub data Comparison {
   peers: List<(Text, Flight)>,
 }
 
+// The flights that peers are chosen from. Pace and demand can use any that has reached this one's
+// latest day, but a forecast needs its peers' days right up to departure.
+pub type Among = as_far_along | departed
+
+fn Among.latest_departure(self, flight: Flight, now: Moment) -> Moment {
+  match self {
+    :as_far_along => now + 24h * flight.schedule.days_left(now)
+    :departed => now
+  }
+}
+
 pub fn choose(
   state: State,
   id: Str,
   flight: Flight,
   wanted_group: Text?,
   now: Moment,
+  among: Among = :as_far_along,
 ) -> Comparison {
   // **Like with like.** Its peers are other flights of a group that it's in, and not too many.
   claim if succeeds {
@@ -32,6 +44,11 @@ pub fn choose(
     every (_, peer) in result.peers { not peer.called_off }
   }
 
+  // **Already flown.** A forecast goes only by flights that have departed.
+  claim if succeeds and among is :departed {
+    every (_, peer) in result.peers { peer.schedule.departs_at <= now }
+  }
+
   calendar = Calendar.of(state, flight)
   group_name = wanted_group else first_group_with(state, flight)
   group = match group_name {
@@ -43,9 +60,14 @@ pub fn choose(
     fail error.conflict("the flight isn't in that group", code: "not_in_group")
   }
 
-  times = times_to_search(state, flight, group, calendar, now)
+  latest = among.latest_departure(flight, now)
+  times = times_to_search(state, group, calendar, latest)
   peers = nearest(state, flight, group, times, (other_id, other) => {
-    other_id != id and not other.called_off and group.has(other) and calendar.matches(other)
+    other_id != id
+      and not other.called_off
+      and other.schedule.departs_at <= latest
+      and group.has(other)
+      and calendar.matches(other)
   })
 
   Comparison { group_name, group, holidays: calendar.during.keys(), peers }
@@ -92,17 +114,9 @@ fn Calendar.matches(self, other: Flight) -> Bool {
     and not @outside.any(holiday => holiday.has(other))
 }
 
-// The times at which a peer could depart. A flight that has more days left than this one is no
-// peer, since it hasn't reached this one's latest day.
-fn times_to_search(
-  state: State,
-  flight: Flight,
-  group: Group,
-  calendar: Calendar,
-  now: Moment,
-) -> List<Span> {
+// The times at which a peer could depart.
+fn times_to_search(state: State, group: Group, calendar: Calendar, latest: Moment) -> List<Span> {
   earliest = state.ledger.first_departure() else return []
-  latest = now + 24h * flight.schedule.days_left(now)
   var times: List<Span> = [Span { from: earliest, until: latest + 1us }]
   if not group.periods.is_empty() { times = overlap(times, times_around(group.periods)) }
   for _, holiday in calendar.during { times = overlap(times, times_around(holiday.periods)) }

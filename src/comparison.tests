@@ -26,8 +26,13 @@ fn holiday_on(days: [Int]) -> Holiday {
   Holiday { periods: dates.map(date => Period { first: date, last: date }) }
 }
 
-fn peers(state: State, group_name: Text? = none, now: Moment = departure + 2400h) -> Text {
-  choose(state, "JFK0", flight_on(0), group_name, now).peers.map(peer => peer.0).join(" ")
+fn peers(
+  state: State,
+  group_name: Text? = none,
+  now: Moment = departure + 2400h,
+  among: Among = :as_far_along,
+) -> Text {
+  choose(state, "JFK0", flight_on(0), group_name, now, among).peers.map(peer => peer.0).join(" ")
 }
 
 test "by default, peers have the same route and weekday, and have come at least as far" {
@@ -36,6 +41,17 @@ test "by default, peers have the same route and weekday, and have come at least 
   expect peers(state, now: departure + 168h) == "JFK-21 JFK-14 JFK-7 JFK7"
   expect peers(state, now: departure + 167h) == "JFK-21 JFK-14 JFK-7"
   expect peers(state, now: departure - 200h) == "JFK-21 JFK-14 JFK-7"
+}
+
+test "a forecast's peers have departed, and the others take no place in max_flights" {
+  var state = timetable()
+  expect peers(state, now: departure - 168h, among: :departed) == "JFK-21 JFK-14 JFK-7"
+  expect peers(state, now: departure - 168h - 1us, among: :departed) == "JFK-21 JFK-14"
+  expect peers(state, now: departure + 168h, among: :departed) == "JFK-21 JFK-14 JFK-7 JFK7"
+
+  state.groups.put("pair", Group { routes: [flight_on(0).route], max_flights: 2 })
+  expect peers(state, now: departure - 100h) == "JFK-2 JFK-1"
+  expect peers(state, now: departure - 100h, among: :departed) == "JFK-6 JFK-5"
 }
 
 test "the first group that has the flight gives its nearest flights, unless another is asked for" {
@@ -172,5 +188,12 @@ test "whatever dates and hours are alike, the search is right and skips the othe
     now = departure + 24h * rng.between(-5, 5)
     found = tasks.isolated(limits: search_limits, () => choose(state, id, flight, none, now).peers)
     expect found.map(peer => peer.0) == airline.compare(id, none, now)?.basis.flights
+
+    flown = tasks.isolated(
+      limits: search_limits,
+      () => choose(state, id, flight, none, now, :departed).peers,
+    )
+    expect flown.map(peer => peer.0)
+      == airline.compare(id, none, now, only_departed: true)?.basis.flights
   }
 }

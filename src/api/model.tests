@@ -64,7 +64,13 @@ pub Basis is Json { writes_null = true }
 pub data Comparison { group: Group, basis: Basis }
 
 // Returns none if the flight isn't in the group that's wanted.
-pub fn Airline.compare(self, id: Str, wanted: Text?, now: Moment) -> Comparison? {
+pub fn Airline.compare(
+  self,
+  id: Str,
+  wanted: Text?,
+  now: Moment,
+  only_departed: Bool = false,
+) -> Comparison? {
   flight = @flight(id)
   holidays = @holidays_of(flight)
   own_groups = @groups.entry_list().filter(entry => is_in(flight, entry.value))
@@ -77,7 +83,7 @@ pub fn Airline.compare(self, id: Str, wanted: Text?, now: Moment) -> Comparison?
   group = chosen?.value else Group { routes: [flight.route], weekdays }
   var peers = List<(Moment, Text)>()
   for other_id, other in @flights {
-    if other.called_off { continue }
+    if other.called_off or (only_departed and now < other.schedule.departs_at) { continue }
     is_alike = other_id != id and is_in(other, group) and @holidays_of(other) == holidays
     if is_alike and latest_whole_day(other, now) <= latest_whole_day(flight, now) {
       peers.push((other.schedule.departs_at, other_id))
