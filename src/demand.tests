@@ -2,7 +2,7 @@ import ./samples { departure }
 import ./seat { Movement }
 
 // Times are in hours before the flight's own departure. Day 2 runs from 72 hours to 48.
-fn fare(weeks_later: Int, sold: [Int] = [], closed: [(Int, Int)] = []) -> FareSales {
+pub fn fare(weeks_later: Int, sold: [Int] = [], closed: [(Int, Int)] = []) -> FareSales {
   departs_at = departure + 168h * weeks_later
   FareSales {
     schedule: samples.flight(departs_at).schedule,
@@ -15,7 +15,7 @@ fn fare(weeks_later: Int, sold: [Int] = [], closed: [(Int, Int)] = []) -> FareSa
 }
 
 // These sold 3 and 2 on day 2.
-fn open_peers() -> List<FareSales> {
+pub fn open_peers() -> List<FareSales> {
   [fare(-1, sold: [72, 71, 60, 48, 47]), fare(-2, sold: [50, 50, 5])]
 }
 
