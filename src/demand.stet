@@ -155,7 +155,7 @@ fn FareSales.additions(self, day: Day) -> Size {
 }
 
 // A passenger who was moved here says nothing about how many wanted this fare on this day.
-fn FareSales.bookings(self, day: Day) -> Size {
+pub fn FareSales.bookings(self, day: Day) -> Size {
   claim result == booked_on(self, day)
 
   @holds.count(hold => not hold.added.is_change and @schedule.day_of(hold.added.at) == day)
