@@ -148,7 +148,7 @@ fn estimate(
   }
 }
 
-fn FareSales.additions(self, day: Day) -> Size {
+pub fn FareSales.additions(self, day: Day) -> Size {
   claim result == added_on(self, day)
 
   @holds.count(hold => @schedule.day_of(hold.added.at) == day)
@@ -162,7 +162,7 @@ pub fn FareSales.bookings(self, day: Day) -> Size {
 }
 
 // A closure's ends are left out, since the sale that closes a fare often has the closure's time.
-fn FareSales.bookings_while_closed(self, day: Day) -> Size {
+pub fn FareSales.bookings_while_closed(self, day: Day) -> Size {
   claim result == booked_while_closed(self, day)
 
   @holds.count(hold => {

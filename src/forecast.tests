@@ -36,3 +36,57 @@ test "a strength that's halfway between thousandths is rounded up" {
   usual = Usual.of([fare(-1, sold: List.filled(60, 5))], 1, departure)
   expect strength_of([Fare { name: "Q", sales: fare(0, sold: [5]), usual }], departure) == 0.263
 }
+
+// Day 2 of a flight that's twice as strong as its peers, so the whole day's demand is 5.
+fn day_2(sales: FareSales, now: Moment, is_called_off: Bool = false) -> Figures {
+  forecast_day(with_peers(sales), 2, 2, is_called_off, now).0
+}
+
+test "today's closed time so far is unseen, and the rest is to come though the fare is closed" {
+  closed = fare(0, sold: [70], closed: [(66, 60)])
+  expect day_2(closed, departure - 60h) == Figures(1, 1.25, 2.5)
+  expect day_2(closed, departure - 60h).forecast == 4.75
+  expect day_2(closed, departure - 60h, is_called_off: true) == Figures(1, 1.25, 0)
+  expect day_2(closed, departure - 48h) == Figures(1, 1.25, 0)
+}
+
+test "sales inside a closure come off the unseen part alone, which stops at zero" {
+  expect day_2(fare(0, sold: [66, 63], closed: [(66, 60)]), departure - 60h)
+    == Figures(2, 0.25, 2.5)
+  expect day_2(fare(0, sold: [64, 63], closed: [(66, 60)]), departure - 60h) == Figures(2, 0, 2.5)
+}
+
+test "nothing is to come from before the start of sales" {
+  var late_start = fare(0)
+  late_start.schedule.on_sale_at = departure - 54h
+  expect day_2(late_start, departure - 100h) == Figures(0, 0, 1.25)
+  expect day_2(late_start, departure - 51h) == Figures(0, 0, 0.625)
+}
+
+test "a product is rounded once, and halves go up" {
+  expect demand_during(12h.micros(), 0.001, 1) == 0.001
+  expect demand_during(12h.micros(), 0.001, 0.999) == 0
+}
+
+test "a day without a usual figure is unfilled just if it has closed time or time to come" {
+  fares = [with_peers(fare(0, sold: [70], closed: [(100, 99)]), min_flights: 3)]
+  expect build(fares, false, departure - 48h).total == Figures(1, 0, 0)
+  expect build(fares, false, departure - 48h).fares[0].unfilled_days == 3
+  expect build(fares, true, departure - 48h).fares[0].unfilled_days == 1
+
+  // Its sales begin at the end of day 10, so that day has no time to come.
+  expect build(
+    [with_peers(fare(0), min_flights: 3)],
+    false,
+    departure - 300h,
+  ).fares[0].unfilled_days == 10
+}
+
+test "a forecast has every day of sale, and sums its days and its fares" {
+  fares = [with_peers(fare(0, sold: [100, 100], closed: [(96, 72)])), with_peers(fare(0))]
+  built = build(fares, false, departure - 72h)
+  expect built.strength == 1.073  // 22 / 20.5
+  expect built.fares[0].days.map(point => point.days_before) == [10, 9, 8, 7, 6, 5, 4, 3, 2, 1, 0]
+  expect built.fares[0].days[8].to_date == Figures(2, 0.537, 2.683)
+  expect built.total == Figures(2, 0.537, 7.514)
+}

@@ -47,6 +47,12 @@ pub fn Schedule.days_left(self, now: Moment) -> Int {
   max(@departs_at.micros() - now.micros(), 0).ceil_div(micros_per_day)
 }
 
+// How much of a day is after both now and the start of sales.
+pub fn Schedule.micros_to_come(self, day: Day, now: Moment) -> Int {
+  day_end = @departs_at.micros() - day * micros_per_day
+  (day_end - max(now, @on_sale_at).micros()).clamp(0, micros_per_day)
+}
+
 // The time in microseconds that's exactly this many days before departure. Claims use this and not
 // the methods above, so that a mistake in those makes a proof fail.
 pub spec fn cutoff(schedule: Schedule, day: Int) -> Int {
