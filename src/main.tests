@@ -54,6 +54,8 @@ test "each role may call only its own routes" with scenarios {
       ("GET", "/holidays", ["ana", "max"]),
       ("GET", "/flights/A/demand", ["ana", "max"]),
       ("GET", "/flights/A/demand/Q", ["ana", "max"]),
+      ("GET", "/flights/A/forecast", ["ana", "max"]),
+      ("GET", "/flights/A/forecast/Q", ["ana", "max"]),
       ("GET", "/pace", ["ana", "max"]),
       ("GET", "/flights/A/pace", ["ana", "max"]),
       ("GET", "/flights/A", ["ana", "max"]),
@@ -83,6 +85,7 @@ fn set_up_airline(name: Str) -> Customer {
   _ = as_manager()
     .put("/holidays/{name}", `{"periods":[{"first":"2027-02-01","last":"2027-03-31"}]}`)
   _ = as_analyst().get("/flights/A/demand/Q?group={name}")
+  _ = as_analyst().get("/flights/A/forecast/Q?group={name}")
   Customer { people: [as_feed(), as_manager(), as_analyst()] }
 }
 
@@ -100,7 +103,7 @@ test "every report works for flights at the ends of the calendar" with scenarios
     ] {
       id = on_sale_at.first_bytes(4)
       expect put_flight(id, TestFlight { on_sale_at, departs_at }).status() == 201
-      for report in ["curve", "pace", "demand", "demand/Q"] {
+      for report in ["curve", "pace", "demand", "demand/Q", "forecast", "forecast/Q"] {
         expect as_analyst().get("/flights/{id}/{report}").status() == 200
       }
     }

@@ -11,9 +11,11 @@ import /src/comparison { Comparison }
 import /src/curve
 import /src/demand { Demand, FareSales }
 import /src/flight { Flight, Name }
+import /src/forecast { Figures, Forecast, Strength }
 import /src/ledger { Ledger }
 import /src/pace { Pace }
 import /src/state { database }
+import /src/usual { Usual }
 
 pub fn add_routes(edit router: http.Router<Text>) {
   router.read("GET /flights/:id/curve", show_curve)
@@ -24,6 +26,8 @@ pub fn add_routes(edit router: http.Router<Text>) {
     group.read("GET /pace", list_pace)
     group.read("GET /flights/:id/demand", show_demand)
     group.read("GET /flights/:id/demand/:fare", show_fare_demand)
+    group.read("GET /flights/:id/forecast", show_forecast)
+    group.read("GET /flights/:id/forecast/:fare", show_fare_forecast)
   })
 }
 
@@ -226,4 +230,81 @@ fn sales_by_fare(ledger: Ledger, id: Str, flight: Flight, now: Moment) -> Map<Te
   }
 
   sales
+}
+
+data FareForecast { fare: Text, total: Figures, unfilled_days: Int }
+
+data ForecastReport is Json {
+  flight: Text,
+  strength: Strength,
+  total: Figures,
+  fares: List<FareForecast>,
+  compared_with: Basis,
+}
+
+fn show_forecast(_: Analyst, request: Request, id: Name, query: GroupQuery) -> ForecastReport {
+  now = Clock.now()
+  database.read(request, state => {
+    flight = error.found(state.ledger.flights.get(id))
+    chosen = comparison.choose(state, id, flight, query.group, now, among: :departed)
+    built = forecast_of(state.ledger, id, flight, chosen, now)
+    ForecastReport {
+      flight: id,
+      strength: built.strength,
+      total: built.total,
+      fares: built.fares.map(part => {
+        FareForecast { fare: part.fare, total: part.total, unfilled_days: part.unfilled_days }
+      }),
+      compared_with: Basis.of(chosen),
+    }
+  })
+}
+
+data FareForecastReport is Json {
+  flight: Text,
+  strength: Strength,
+  curve: Flat<forecast.Curve>,
+  compared_with: Basis,
+}
+
+fn show_fare_forecast(
+  _: Analyst,
+  request: Request,
+  id: Name,
+  fare: Name,
+  query: GroupQuery,
+) -> FareForecastReport {
+  now = Clock.now()
+  database.read(request, state => {
+    flight = error.found(state.ledger.flights.get(id))
+    check_has_fare(flight, fare)
+    chosen = comparison.choose(state, id, flight, query.group, now, among: :departed)
+    built = forecast_of(state.ledger, id, flight, chosen, now)
+    wanted =
+      built.fares.first_where(part => part.fare == fare) else panic("the flight sells this fare")
+    FareForecastReport {
+      flight: id,
+      strength: built.strength,
+      curve: Flat(wanted),
+      compared_with: Basis.of(chosen),
+    }
+  })
+}
+
+fn forecast_of(
+  ledger: Ledger,
+  id: Str,
+  flight: Flight,
+  chosen: Comparison,
+  now: Moment,
+) -> Forecast {
+  own = sales_by_fare(ledger, id, flight, now)
+  peers = chosen.peers.map(((peer_id, peer)) => sales_by_fare(ledger, peer_id, peer, now))
+  fares = flight.fares.map(fare => forecast.Fare {
+    name: fare,
+    sales: own.get(fare) else panic("the flight sells this fare"),
+    usual: Usual.of(peers.filter_map(peer => copy peer.get(fare)), chosen.group.min_flights, now),
+  })
+
+  forecast.build(fares, flight.called_off, now)
 }
