@@ -56,6 +56,7 @@ test "each role may call only its own routes" with scenarios {
       ("GET", "/flights/A/demand/Q", ["ana", "max"]),
       ("GET", "/flights/A/forecast", ["ana", "max"]),
       ("GET", "/flights/A/forecast/Q", ["ana", "max"]),
+      ("GET", "/forecasts", ["ana", "max"]),
       ("GET", "/pace", ["ana", "max"]),
       ("GET", "/flights/A/pace", ["ana", "max"]),
       ("GET", "/flights/A", ["ana", "max"]),

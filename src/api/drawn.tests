@@ -5,7 +5,9 @@ import json
 import random { Rng }
 import time
 import server/scenarios { Reply, power_loss, start, wait }
-import ./model { Airline, Amount, Comparison, Demand, FareDemand, Pace }
+import ./model {
+  Airline, Amount, Comparison, Demand, FareDemand, FareForecast, Figures, Forecast, Pace,
+}
 import /src/event { Booking, Cancellation, Event, FareEvent, FlightChange }
 import /src/flight { Airport, Fares, Flight, Name, Route }
 import /src/group { Group, Holiday, Period, Weekday }
@@ -224,6 +226,41 @@ fn check_pace_and_demand(airline: Airline, id: Str, group: Text?) {
   check_demand(airline, id, query, chosen)
 }
 
+// Today's figures move with the clock, which the server read at some time since the request was
+// sent. This returns none if a thousandth has tipped since then, and the caller then asks again.
+fn steady_forecast(airline: Airline, id: Str, chosen: Comparison, sent_at: Moment) -> Forecast? {
+  expected = airline.forecast(id, chosen, sent_at)
+  if expected == airline.forecast(id, chosen, Clock.now()) { expected } else { none }
+}
+
+fn check_forecast(airline: Airline, id: Str, group: Text?) {
+  now = Clock.now()
+  query = "group={group else ""}"
+  chosen = airline.compare(id, group, now, only_departed: true) else {
+    for report in ["forecast", "forecast/Y"] {
+      expect as_analyst().get("/flights/{id}/{report}?{query}").status() == 409
+    }
+
+    return
+  }
+
+  summary = get_compared("/flights/{id}/forecast?{query}", chosen)
+  replies = airline.flight(id).fares
+    .map(fare => get_compared("/flights/{id}/forecast/{fare}?{query}", chosen))
+  expected =
+    steady_forecast(airline, id, chosen, now) else return check_forecast(airline, id, group)
+  expect summary.json_at("strength") == json.encode(expected.strength)
+  expect summary.json_at("total") == json.encode(expected.total)
+  expect summary.int_at("fares.size") == expected.fares.size
+  for index, part in expected.fares {
+    expect summary.text_at("fares.{index}.fare") == part.fare
+    expect summary.json_at("fares.{index}.total") == json.encode(part.total)
+    expect summary.int_at("fares.{index}.unfilled_days") == part.unfilled_days
+    expect replies[index].json_at("strength") == json.encode(expected.strength)
+    expect json.decode<FareForecast>(replies[index].body) == part
+  }
+}
+
 fn check_curve(airline: Airline, id: Str, fare: Text?) {
   expect as_analyst().get("/flights/{id}/curve?fare={fare else ""}").json_at("days")
     == json.encode(airline.curve(id, fare, Clock.now()))
@@ -255,13 +292,38 @@ fn check_pace_pages(airline: Airline, group: Text?, status: Str) {
   expect listed == expected.sorted_by(line => (line.departs_at, line.flight[..]))
 }
 
+data ForecastLine { flight: Text, departs_at: Moment, strength: Amount, total: Figures }
+data ForecastPage is json.Json { flights: List<ForecastLine>, next: Text? }
+
+fn check_forecast_pages(airline: Airline, group: Text?, limit: Int) {
+  var from = ""
+  loop {
+    query = "limit={limit}&group={group else ""}&from={from}"
+    paces = json.decode<PacePage>(as_analyst().get("/pace?{query}").body)
+    now = Clock.now()
+    page = json.decode<ForecastPage>(as_analyst().get("/forecasts?{query}").body)
+    flights = paces.flights.filter_map(line => {
+      chosen = airline.compare(line.flight, group, now, only_departed: true)
+        else panic("it's in the group")
+      Forecast { strength, total, .. } = try steady_forecast(airline, line.flight, chosen, now)
+      ForecastLine { flight: line.flight, departs_at: line.departs_at, strength, total }
+    })
+
+    if flights.size < paces.flights.size { continue }
+    expect page == ForecastPage { flights, next: paces.next }
+    from = paces.next else break
+  }
+}
+
 fn check_reports(airline: Airline, edit rng: Rng) {
   group = if rng.chance(0.3) { rng.choice(airline.groups.keys()) } else { none }
   check_pace_pages(airline, group, pick(edit rng, ["", "", "ahead", "behind", "unknown"]))
+  check_forecast_pages(airline, group, limit: pick(edit rng, [2, 50]))
   for id, flight in airline.flights {
     fare: Text? = if rng.chance(0.5) { pick(edit rng, flight.fares) } else { none }
     check_curve(airline, id, fare)
     check_pace_and_demand(airline, id, group)
+    check_forecast(airline, id, group)
   }
 }
 

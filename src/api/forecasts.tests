@@ -210,6 +210,28 @@ test "a flight that has sold nothing yet, or isn't on sale yet, is forecast to s
   })
 }
 
+test "the flights on sale are listed with their forecasts, in the same pages as their paces" {
+  with_three_flights(() => {
+    for flight in [Weekly.d, :e] { flight.put() }
+    first = as_analyst().get("/forecasts?limit=1")
+    expect first.json_at("flights")
+      == `[{"flight":"c","departs_at":"2027-03-04T21:00:00.000Z","strength":1.500,`
+        + `"total":{"recorded":40,"unseen":15.000,"to_come":9.000,"forecast":64.000}}]`
+    expect first.text_at("next") == as_analyst().get("/pace?limit=1").text_at("next")
+
+    second = as_analyst().get("/forecasts?limit=1&from={first.text_at("next")}")
+    expect second.text_at("flights.0.flight") == "d"
+      and figures(second, "flights.0.total") == "0, 0, 36, 36"
+    expect second.json_at("next") == "null"
+
+    expect as_analyst().get("/forecasts?group=nowhere").status() == 404
+    expect as_analyst().get("/forecasts?limit=1&from=nonsense").body == first.body
+    for query in ["limit=0", "limit=51"] {
+      expect as_analyst().get("/forecasts?{query}").status() == 400
+    }
+  })
+}
+
 test "a forecast is refused for an unknown flight, fare or group, or a group without the flight" {
   with_three_flights(() => {
     put_group(`"weekdays":["sun"]`)

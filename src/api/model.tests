@@ -346,3 +346,96 @@ pub fn Airline.demand(self, id: Str, fare: Str, chosen: Comparison, now: Moment)
     days,
   }
 }
+
+pub data Figures is Json { recorded: Int, unseen: Amount, to_come: Amount, forecast: Amount }
+
+fn sum_of(parts: [Figures]) -> Figures {
+  Figures {
+    recorded: parts.sum(part => part.recorded),
+    unseen: parts.sum(part => part.unseen),
+    to_come: parts.sum(part => part.to_come),
+    forecast: parts.sum(part => part.forecast),
+  }
+}
+
+data DayForecast { days_before: Int, usual: Amount?, on_day: Figures, to_date: Figures }
+
+pub data FareForecast is Json {
+  fare: Text,
+  total: Figures,
+  unfilled_days: Int,
+  days: List<DayForecast>,
+}
+
+pub data Forecast { strength: Amount, total: Figures, fares: List<FareForecast> }
+
+// A fraction to the nearest thousandth, with halves rounded up.
+fn rounded(numerator: i128, denominator: i128) -> Amount {
+  Amount.units(Int((2000 * numerator + denominator) / (2 * denominator)))
+}
+
+fn Airline.usual(self, fare: Str, day: Int, chosen: Comparison, now: Moment) -> Amount? {
+  open = chosen.basis.flights.filter(peer => @stayed_open(peer, fare, day, now))
+  if open.size < chosen.group.min_flights { return none }
+  rounded(open.sum(peer => @booked(peer, fare, day).size), open.size)
+}
+
+fn Airline.strength(self, id: Str, chosen: Comparison, now: Moment) -> Amount {
+  var sold = 0, usually_sold: Amount = 0
+  for fare in @flight(id).fares {
+    for day in listed_days(@flight(id), [], now) {
+      if not @stayed_open(id, fare, day, now) { continue }
+      usually_sold += @usual(fare, day, chosen, now) else continue
+      sold += @booked(id, fare, day).size
+    }
+  }
+
+  rounded(1000 * (sold + 20), (usually_sold + 20).units)
+}
+
+fn Airline.fare_forecast(
+  self,
+  id: Str,
+  fare: Str,
+  strength: Amount,
+  chosen: Comparison,
+  now: Moment,
+) -> FareForecast {
+  flight = @flight(id)
+  var days = List<DayForecast>(), on_days = List<Figures>(), unfilled_days = 0
+  for day in listed_days(flight, [], flight.schedule.departs_at) {
+    closed = @closed_micros(id, fare, day, now)
+    from = max(max(now, flight.schedule.on_sale_at), day_end(flight, day + 1))
+    ahead = if flight.called_off { 0 } else { max((day_end(flight, day) - from).micros(), 0) }
+    usual = @usual(fare, day, chosen, now)
+    if usual is none and closed + ahead > 0 { unfilled_days += 1 }
+
+    millionths: i128 = (usual?.units else 0) * strength.units
+    to_come = rounded(millionths * ahead, 1_000_000 * 24h.micros())
+    var unseen = rounded(millionths * closed, 1_000_000 * 24h.micros())
+    for move in @booked(id, fare, day) {
+      if @closures(id, fare, now).any(closure => closure.from < move.at < closure.until) {
+        unseen = if unseen < 1 { 0 } else { unseen - 1 }
+      }
+    }
+
+    recorded = @sold(id, fare, day)
+    on_day = Figures {
+      recorded,
+      unseen,
+      to_come,
+      forecast: rounded(recorded, 1) + unseen + to_come,
+    }
+
+    on_days.push(on_day)
+    days.push(DayForecast { days_before: day, usual, on_day, to_date: sum_of(on_days) })
+  }
+
+  FareForecast { fare, total: sum_of(on_days), unfilled_days, days }
+}
+
+pub fn Airline.forecast(self, id: Str, chosen: Comparison, now: Moment) -> Forecast {
+  strength = @strength(id, chosen, now)
+  fares = @flight(id).fares.map(fare => @fare_forecast(id, fare, strength, chosen, now))
+  Forecast { strength, total: sum_of(fares.map(fare => fare.total)), fares }
+}

@@ -4,6 +4,7 @@ import error
 import format { Flat }
 import json { Json }
 import server/http { Request }
+import server/store
 import server/verbs { Verbs }
 import /src/access { Analyst }
 import /src/availability
@@ -14,7 +15,7 @@ import /src/flight { Flight, Name }
 import /src/forecast { Figures, Forecast, Strength }
 import /src/ledger { Ledger }
 import /src/pace { Pace }
-import /src/state { database }
+import /src/state { State, database }
 import /src/usual { Usual }
 
 pub fn add_routes(edit router: http.Router<Text>) {
@@ -28,6 +29,7 @@ pub fn add_routes(edit router: http.Router<Text>) {
     group.read("GET /flights/:id/demand/:fare", show_fare_demand)
     group.read("GET /flights/:id/forecast", show_forecast)
     group.read("GET /flights/:id/forecast/:fare", show_fare_forecast)
+    group.read("GET /forecasts", list_forecasts)
   })
 }
 
@@ -86,25 +88,12 @@ data PaceLine is Json { flight: Text, departs_at: Moment, pace: Flat<Pace> }
 data PacePage { flights: List<PaceLine>, next: Text? }
 PacePage is Json { writes_null = true }
 
-// Lists the flights that are on sale and not called off. `status` is applied to each page once it's
-// been chosen, so that one request never judges more than `limit` flights.
+// `status` is applied to each page once it's been chosen, so that one request never judges more
+// than `limit` flights.
 fn list_pace(_: Analyst, request: Request, query: PaceQuery) -> PacePage {
   now = Clock.now()
   database.read(request, state => {
-    only_group = if query.group is some(name) {
-      some(comparison.group_named(state, name))
-    } else {
-      none
-    }
-
-    upcoming = state.ledger.flights.all_by(it => it.departure).after(now)
-    page = upcoming.page<(Text, Flight)>(query.from, query.limit, (id, flight) => {
-      is_left_out = flight.called_off
-        or flight.schedule.on_sale_at > now
-        or (only_group is some(group) and not group.has(flight))
-      if is_left_out { none } else { (id, flight) }
-    })
-
+    page = flights_on_sale(state, query.group, query.from, query.limit, now)
     var lines = List<PaceLine>()
     for (id, flight) in page.items {
       chosen = comparison.choose(state, id, flight, query.group, now)
@@ -118,6 +107,29 @@ fn list_pace(_: Analyst, request: Request, query: PaceQuery) -> PacePage {
     }
 
     PacePage { flights: lines, next: page.next }
+  })
+}
+
+// A page of the flights that are on sale and not called off, by departure.
+fn flights_on_sale(
+  state: State,
+  wanted_group: Text?,
+  from: Str,
+  limit: PageSize,
+  now: Moment,
+) -> store.Page<(Text, Flight)> {
+  only_group = if wanted_group is some(name) {
+    some(comparison.group_named(state, name))
+  } else {
+    none
+  }
+
+  upcoming = state.ledger.flights.all_by(it => it.departure).after(now)
+  upcoming.page<(Text, Flight)>(from, limit, (id, flight) => {
+    is_left_out = flight.called_off
+      or flight.schedule.on_sale_at > now
+      or (only_group is some(group) and not group.has(flight))
+    if is_left_out { none } else { (id, flight) }
   })
 }
 
@@ -288,6 +300,31 @@ fn show_fare_forecast(
       curve: Flat(wanted),
       compared_with: Basis.of(chosen),
     }
+  })
+}
+
+data ForecastQuery is http.Query { group: Name?, from: Text = "", limit: PageSize = 20 }
+data ForecastLine { flight: Text, departs_at: Moment, strength: Strength, total: Figures }
+data ForecastPage { flights: List<ForecastLine>, next: Text? }
+ForecastPage is Json { writes_null = true }
+
+fn list_forecasts(_: Analyst, request: Request, query: ForecastQuery) -> ForecastPage {
+  now = Clock.now()
+  database.read(request, state => {
+    page = flights_on_sale(state, query.group, query.from, query.limit, now)
+    var lines = List<ForecastLine>()
+    for (id, flight) in page.items {
+      chosen = comparison.choose(state, id, flight, query.group, now, among: :departed)
+      built = forecast_of(state.ledger, id, flight, chosen, now)
+      lines.push(ForecastLine {
+        flight: id,
+        departs_at: flight.schedule.departs_at,
+        strength: built.strength,
+        total: built.total,
+      })
+    }
+
+    ForecastPage { flights: lines, next: page.next }
   })
 }
 
