@@ -40,11 +40,11 @@ def timed(role, method, path, body=None):
     return reply
 
 
-def add_flight(days_from_now):
+def add_flight(days_from_now, fares=FARES):
     """Returns the new flight's bookings: five passengers in each of 50 fares, on days 100 to 149."""
     flight, departs = f"D{days_from_now}", NOW + (days_from_now + 0.5) * DAY
     times = {"on_sale_at": (departs - 730 * DAY).isoformat(), "departs_at": departs.isoformat()}
-    call("feed", "PUT", f"/flights/{flight}", ROUTE | times | {"fares": FARES})
+    call("feed", "PUT", f"/flights/{flight}", ROUTE | times | {"fares": fares})
     return [
         {"type": "booking", "id": f"{flight}-{n}", "at": (departs - (100 + n) * DAY).isoformat(),
          "booking": f"B{n}", "passengers": list("abcde"), "flight": flight, "fare": FARES[n]}
@@ -76,6 +76,28 @@ def check_reports():
 
     flights = timed("analyst", "GET", "/pace?limit=50")["flights"]
     assert [flight["status"] for flight in flights] == ["behind"] + ["on_pace"] * 49
+
+    total = {"recorded": 0, "unseen": PASSENGERS, "to_come": 0, "forecast": PASSENGERS}
+    forecast = timed("analyst", "GET", "/flights/D0/forecast")
+    assert forecast["total"] == total and len(forecast["compared_with"]["flights"]) == 200
+    assert len(timed("analyst", "GET", "/flights/D0/forecast/F7")["days"]) == 731
+
+    began = time.monotonic()
+    check_forecast_page(total)
+    assert time.monotonic() - began < 10, "a full page of forecasts has to answer within 10 seconds"
+
+    # In orders of their own, no two flights' fares are alike, so each has to read its peers again.
+    # That page's time is only printed, since this build is slower than a release.
+    for day in range(UPCOMING):
+        add_flight(day, FARES[day:] + FARES[:day])
+    check_forecast_page(total)
+
+
+def check_forecast_page(first_total):
+    flights = timed("analyst", "GET", "/forecasts?limit=50")["flights"]
+    sold = {"recorded": PASSENGERS, "unseen": 0, "to_come": 0, "forecast": PASSENGERS}
+    assert [flight["total"] for flight in flights] == [first_total] + [sold] * 49
+    assert all(flight["strength"] == 1 for flight in flights)
 
 
 server = start()

@@ -232,6 +232,28 @@ test "the flights on sale are listed with their forecasts, in the same pages as 
   })
 }
 
+test "flights on one page that have the same peers each go by their own fares and min_flights" {
+  with_three_flights(() => {
+    departs_at = Weekly.d.departure()
+    only_y = TestFlight { departs_at: "{departs_at}", fares: ["Y"] }
+    expect put_flight("only-y", only_y).status() == 201
+    expect put_flight("later", TestFlight { departs_at: "{departs_at + 1h}" }).status() == 201
+
+    // The first group by name has A, B, C and only-y. The other has the later flight too.
+    early = `{"routes":[{"origin":"LHR","destination":"JFK"}],"hours":[21]}`
+    expect as_manager().put("/groups/early", early).status() == 201
+    put_group(`"min_flights":3`)
+
+    page = as_analyst().get("/forecasts")
+    for index, total in ["40, 15, 9, 64", "0, 0, 6, 6", "0, 0, 0, 0"] {
+      id = page.text_at("flights.{index}.flight")
+      expect as_analyst().get("/flights/{id}/forecast").json_at("compared_with.flights")
+        == `["a","b"]`
+      expect figures(page, "flights.{index}.total") == total
+    }
+  })
+}
+
 test "a forecast is refused for an unknown flight, fare or group, or a group without the flight" {
   with_three_flights(() => {
     put_group(`"weekdays":["sun"]`)

@@ -13,6 +13,7 @@ import /src/curve
 import /src/demand { Demand, FareSales }
 import /src/flight { Flight, Name }
 import /src/forecast { Figures, Forecast, Strength }
+import /src/group { FlightCount }
 import /src/ledger { Ledger }
 import /src/pace { Pace }
 import /src/state { State, database }
@@ -259,7 +260,8 @@ fn show_forecast(_: Analyst, request: Request, id: Name, query: GroupQuery) -> F
   database.read(request, state => {
     flight = error.found(state.ledger.flights.get(id))
     chosen = comparison.choose(state, id, flight, query.group, now, among: :departed)
-    built = forecast_of(state.ledger, id, flight, chosen, now)
+    usuals = usual_sales(state.ledger, flight.fares, chosen, now)
+    built = forecast_of(state.ledger, id, flight, usuals, now)
     ForecastReport {
       flight: id,
       strength: built.strength,
@@ -291,7 +293,8 @@ fn show_fare_forecast(
     flight = error.found(state.ledger.flights.get(id))
     check_has_fare(flight, fare)
     chosen = comparison.choose(state, id, flight, query.group, now, among: :departed)
-    built = forecast_of(state.ledger, id, flight, chosen, now)
+    usuals = usual_sales(state.ledger, flight.fares, chosen, now)
+    built = forecast_of(state.ledger, id, flight, usuals, now)
     wanted =
       built.fares.first_where(part => part.fare == fare) else panic("the flight sells this fare")
     FareForecastReport {
@@ -312,10 +315,17 @@ fn list_forecasts(_: Analyst, request: Request, query: ForecastQuery) -> Forecas
   now = Clock.now()
   database.read(request, state => {
     page = flights_on_sale(state, query.group, query.from, query.limit, now)
+
+    // Reading peers takes most of the time, and a group's flights on sale usually have the same
+    // ones.
+    var known = Map<(List<Text>, Text, FlightCount), List<Usual>>()
     var lines = List<ForecastLine>()
     for (id, flight) in page.items {
       chosen = comparison.choose(state, id, flight, query.group, now, among: :departed)
-      built = forecast_of(state.ledger, id, flight, chosen, now)
+      key = (chosen.peers.map(peer => peer.0), flight.fares.join(" "), chosen.group.min_flights)
+      usuals =
+        known.get_or_insert_by(key, () => usual_sales(state.ledger, flight.fares, chosen, now))
+      built = forecast_of(state.ledger, id, flight, usuals, now)
       lines.push(ForecastLine {
         flight: id,
         departs_at: flight.schedule.departs_at,
@@ -328,20 +338,23 @@ fn list_forecasts(_: Analyst, request: Request, query: ForecastQuery) -> Forecas
   })
 }
 
-fn forecast_of(
-  ledger: Ledger,
-  id: Str,
-  flight: Flight,
-  chosen: Comparison,
-  now: Moment,
-) -> Forecast {
-  own = sales_by_fare(ledger, id, flight, now)
+// What the chosen flights usually sell in each of these fares. A peer that doesn't sell a fare is
+// left out of it.
+fn usual_sales(ledger: Ledger, fares: [Name], chosen: Comparison, now: Moment) -> List<Usual> {
   peers = chosen.peers.map(((peer_id, peer)) => sales_by_fare(ledger, peer_id, peer, now))
-  fares = flight.fares.map(fare => forecast.Fare {
-    name: fare,
-    sales: own.get(fare) else panic("the flight sells this fare"),
-    usual: Usual.of(peers.filter_map(peer => copy peer.get(fare)), chosen.group.min_flights, now),
+  fares.map(fare => {
+    Usual.of(peers.filter_map(peer => copy peer.get(fare)), chosen.group.min_flights, now)
   })
+}
+
+// `usuals` has one for each of the flight's fares.
+fn forecast_of(ledger: Ledger, id: Str, flight: Flight, usuals: [Usual], now: Moment) -> Forecast {
+  own = sales_by_fare(ledger, id, flight, now)
+  var fares = List<forecast.Fare>()
+  for index, name in flight.fares {
+    sales = own.get(name) else panic("the flight sells this fare")
+    fares.push(forecast.Fare { name, sales, usual: usuals[index] })
+  }
 
   forecast.build(fares, flight.called_off, now)
 }
