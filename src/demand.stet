@@ -256,13 +256,13 @@ spec fn is_estimate(
 }
 
 // `whole` is the whole number nearest to this fraction, or the higher of two that are as near.
-spec fn is_rounded(whole: Int, numerator: Int, denominator: Int) -> Bool {
+pub spec fn is_rounded(whole: Int, numerator: Int, denominator: Int) -> Bool {
   (2 * whole - 1) * denominator <= 2 * numerator < (2 * whole + 1) * denominator
 }
 
 // `left` is what remains of this rounded fraction once `taken` is taken off, or zero if nothing
 // does.
-spec fn is_remainder(left: Int, taken: Int, numerator: Int, denominator: Int) -> Bool {
+pub spec fn is_remainder(left: Int, taken: Int, numerator: Int, denominator: Int) -> Bool {
   if left == 0 {
     2 * numerator < (2 * taken + 1) * denominator
   } else {
@@ -275,7 +275,7 @@ spec fn is_sum(sum: Demand, points: [Point]) -> Bool {
     and sum.unseen.units == points.sum(point => point.day.value.on_day.unseen.units)
 }
 
-spec fn added_on(fare: FareSales, day: Int) -> Int {
+pub spec fn added_on(fare: FareSales, day: Int) -> Int {
   end = cutoff(fare.schedule, day)
   start = cutoff(fare.schedule, day + 1)
   fare.holds.count(
@@ -283,11 +283,11 @@ spec fn added_on(fare: FareSales, day: Int) -> Int {
   )
 }
 
-spec fn booked_on(fare: FareSales, day: Int) -> Int {
+pub spec fn booked_on(fare: FareSales, day: Int) -> Int {
   fare.holds.count(hold => not hold.added.is_change and is_on(fare.schedule, day, hold.added.at))
 }
 
-spec fn booked_while_closed(fare: FareSales, day: Int) -> Int {
+pub spec fn booked_while_closed(fare: FareSales, day: Int) -> Int {
   fare.holds.count(hold => {
     not hold.added.is_change
       and is_on(fare.schedule, day, hold.added.at)
@@ -295,12 +295,12 @@ spec fn booked_while_closed(fare: FareSales, day: Int) -> Int {
   })
 }
 
-spec fn stayed_open(fare: FareSales, day: Int, now: Moment) -> Bool {
+pub spec fn stayed_open(fare: FareSales, day: Int, now: Moment) -> Bool {
   has_reached(fare.schedule, day + 1, now)
     and has_reached(fare.schedule, day, now)
     and not was_closed_on(fare.closures, fare.schedule, day)
 }
 
-spec fn sold_while_open(peers: [FareSales], day: Int, now: Moment) -> Int {
+pub spec fn sold_while_open(peers: [FareSales], day: Int, now: Moment) -> Int {
   peers.sum(peer => if stayed_open(peer, day, now) { booked_on(peer, day) } else { 0 })
 }

@@ -1,7 +1,7 @@
 // Forecasts a flight's final demand from what its peers usually sell, scaled to how well it's
 // selling itself.
 import json { Json }
-import ./availability { closed_micros }
+import ./availability { are_apart, closed_micros }
 import ./demand { Bookings, FareSales }
 import ./schedule { Day, micros_per_day }
 import ./usual { Usual, open_days }
@@ -40,6 +40,8 @@ pub data Curve { fare: Text, total: Figures, unfilled_days: Int, days: List<Poin
 pub data Forecast { strength: Strength, total: Figures, fares: List<Curve> }
 
 pub fn build(fares: [Fare], is_called_off: Bool, now: Moment) -> Forecast {
+  proved require every fare in fares { are_apart(fare.sales.closures) }
+
   strength = strength_of(fares, now)
   curves = fares.map(fare => curve_of(fare, strength, is_called_off, now))
   var total = Figures(0, 0, 0)
@@ -53,6 +55,8 @@ const steadying_sales: Bookings = 20
 
 // The flight's sales over its usual sales, in all its fares, on the days when it could sell freely.
 fn strength_of(fares: [Fare], now: Moment) -> Strength {
+  proved require every fare in fares { are_apart(fare.sales.closures) }
+
   var sold = steadying_sales, usually_sold = steadying_sales
   for fare in fares {
     for day, is_open in open_days(fare.sales, now) {

@@ -1,26 +1,42 @@
 // What a flight's peers usually sell in one fare, on each day before departure. It counts their
 // sales as demand.stet does for one closed day. But a forecast needs every day, so this goes
 // through each peer's bookings and closures just once.
-import ./demand { Bookings, FareSales }
+import ./availability { are_apart, was_closed_on }
+import ./demand { Bookings, FareSales, booked_on, is_rounded, sold_while_open, stayed_open }
 import ./group { FlightCount }
-import ./schedule { Day, max_days_on_sale, micros_per_day }
+import ./schedule { Day, has_reached, max_days_on_sale }
 
 const day_count = max_days_on_sale + 1
 
 pub type Usual { days: List<Bookings?> } where days.size == day_count
+  claim every day in @days { not (day is some(sales) and sales < 0) }
 
 pub fn Usual.of(peers: [FareSales], min_flights: FlightCount, now: Moment) -> Usual {
+  proved require every peer in peers { are_apart(peer.closures) }
+
+  // **As for a closed day.** A day's figure is the average sales of just the peers that stayed open
+  // on the same day before their own departures, to the nearest thousandth, if there are enough.
+  claim every day in 0..day_count {
+    open_flights = peers.count(peer => stayed_open(peer, day, now))
+    match result.on(day) {
+      some(usual) => open_flights >= min_flights
+        and is_rounded(usual.units, 1000 * sold_while_open(peers, day, now), open_flights)
+      none => open_flights < min_flights
+    }
+  }
+
   var sold = List.filled(day_count, 0), flights = List.filled(day_count, 0)
-  for peer in peers {
-    is_open = open_days(peer, now)
-    for day in 0..day_count {
-      if is_open[day] { flights[day] += 1 }
+  for done, peer in peers {
+    invariant sold.size == day_count and flights.size == day_count
+    invariant every day in 0..day_count {
+      sold[day] == sold_while_open(peers[..done], day, now)
+        and sold[day] >= 0
+        and flights[day] == peers[..done].count(earlier => stayed_open(earlier, day, now))
     }
 
-    for hold in peer.holds {
-      day = peer.schedule.day_of(hold.added.at)
-      if not hold.added.is_change and is_open.get(day) == true { sold[day] += 1 }
-    }
+    is_open = open_days(peer, now)
+    count_flight(edit flights, is_open)
+    count_bookings(edit sold, peer, is_open)
   }
 
   Usual { days: List.filled_by(day_count, day => average(sold[day], flights[day], min_flights)) }
@@ -31,16 +47,51 @@ pub fn Usual.on(self, day: Day) -> Bookings? { @days[day] }
 
 // For each day, whether it's over, and the flight was on sale with this fare open for all of it.
 pub fn open_days(fare: FareSales, now: Moment) -> List<Bool> {
+  proved require are_apart(fare.closures)
+  claim result.size == day_count
+  claim every day, is_open in result { is_open == stayed_open(fare, day, now) }
+
   schedule = fare.schedule
   var is_open = List.filled(day_count, false)
   for day in schedule.days_left(now)..schedule.first_day() { is_open[day] = true }
 
-  for closure in fare.closures {
+  for done, closure in fare.closures {
+    invariant is_open.size == day_count
+    invariant every day in 0..day_count {
+      is_open[day]
+        == (has_reached(schedule, day + 1, now)
+          and has_reached(schedule, day, now)
+          and not was_closed_on(fare.closures[..done], schedule, day))
+    }
+
     end = min(schedule.days_left(closure.from), day_count)
     for day in schedule.day_of(closure.until)..end { is_open[day] = false }
   }
 
   is_open
+}
+
+fn count_flight(edit flights: [Int], is_open: [Bool]) {
+  require flights.size == is_open.size
+  claim every day, count in flights {
+    count == (old flights)[day] + if is_open[day] { 1 } else { 0 }
+  }
+
+  for day in 0..flights.size {
+    if is_open[day] { flights[day] += 1 }
+  }
+}
+
+fn count_bookings(edit sold: [Int], peer: FareSales, is_open: [Bool]) {
+  require sold.size == is_open.size
+  claim every day, count in sold {
+    count == (old sold)[day] + if is_open[day] { booked_on(peer, day) } else { 0 }
+  }
+
+  for hold in peer.holds {
+    day = peer.schedule.day_of(hold.added.at)
+    if not hold.added.is_change and is_open.get(day) == true { sold[day] += 1 }
+  }
 }
 
 fn average(sold: Int, flights: Int, min_flights: FlightCount) -> Bookings? {

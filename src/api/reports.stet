@@ -342,6 +342,10 @@ fn list_forecasts(_: Analyst, request: Request, query: ForecastQuery) -> Forecas
 // left out of it.
 fn usual_sales(ledger: Ledger, fares: [Name], chosen: Comparison, now: Moment) -> List<Usual> {
   peers = chosen.peers.map(((peer_id, peer)) => sales_by_fare(ledger, peer_id, peer, now))
+  prove every peer in peers {
+    every _, sold in peer { availability.are_apart(sold.closures) }
+  }
+
   fares.map(fare => {
     Usual.of(peers.filter_map(peer => copy peer.get(fare)), chosen.group.min_flights, now)
   })
