@@ -1,9 +1,13 @@
 // Forecasts a flight's final demand from what its peers usually sell, scaled to how well it's
 // selling itself.
 import json { Json }
-import ./availability { are_apart, closed_micros }
-import ./demand { Bookings, FareSales }
-import ./schedule { Day, micros_per_day }
+import ./availability { are_apart, closed_micros, time_closed, was_closed_on }
+import ./curve { added_by, are_within_sales }
+import ./demand {
+  Bookings, FareSales, added_on, booked_on, booked_while_closed, is_remainder, is_rounded,
+  stayed_open,
+}
+import ./schedule { Day, cutoff, day_at, micros_per_day }
 import ./usual { Usual, open_days }
 
 // One fare on the flight, and what its peers usually sell in it.
@@ -17,10 +21,15 @@ pub type Figures {
   pub readonly to_come: Bookings,
   pub readonly forecast: Bookings,
 }
+  // **Never below.** A forecast is the recorded bookings plus two amounts that aren't negative.
+  claim @unseen >= 0 and @to_come >= 0
+  claim @forecast.units == @recorded * 1000 + @unseen.units + @to_come.units
 
 pub Figures is Json
 
 fn Figures.new(recorded: Int, unseen: Bookings, to_come: Bookings) -> Figures {
+  proved require unseen >= 0 and to_come >= 0
+
   Figures {
     recorded,
     unseen,
@@ -41,11 +50,25 @@ pub data Forecast { strength: Strength, total: Figures, fares: List<Curve> }
 
 pub fn build(fares: [Fare], is_called_off: Bool, now: Moment) -> Forecast {
   proved require every fare in fares { are_apart(fare.sales.closures) }
+  claim is_strength(result.strength, fares, now)
+  claim result.fares.size == fares.size
+  claim every index, fare in fares {
+    is_curve(result.fares[index], fare, result.strength, is_called_off, now)
+  }
+
+  claim result.total.recorded == result.fares.sum(part => part.total.recorded)
+    and result.total.unseen.units == result.fares.sum(part => part.total.unseen.units)
+    and result.total.to_come.units == result.fares.sum(part => part.total.to_come.units)
+
+  // **Nothing after the end.** A flight that has departed or is called off has nothing to come.
+  claim if is_called_off or every fare in fares { fare.sales.schedule.departs_at <= now } {
+    result.total.to_come == 0
+  }
 
   strength = strength_of(fares, now)
   curves = fares.map(fare => curve_of(fare, strength, is_called_off, now))
   var total = Figures(0, 0, 0)
-  for curve in curves { total = total.plus(curve.total) }
+  for part in curves { total = total.plus(part.total) }
 
   Forecast { strength, total, fares: curves }
 }
@@ -56,10 +79,22 @@ const steadying_sales: Bookings = 20
 // The flight's sales over its usual sales, in all its fares, on the days when it could sell freely.
 fn strength_of(fares: [Fare], now: Moment) -> Strength {
   proved require every fare in fares { are_apart(fare.sales.closures) }
+  claim result >= 0 and is_strength(result, fares, now)
 
   var sold = steadying_sales, usually_sold = steadying_sales
-  for fare in fares {
+  for done, fare in fares {
+    invariant sold >= 20 and usually_sold >= 20
+    invariant sold.units
+      == 20_000 + 1000 * fares[..done].sum(earlier => sold_freely(earlier, 731, now))
+    invariant usually_sold.units
+      == 20_000 + fares[..done].sum(earlier => usual_while_free(earlier, 731, now))
+
+    spec (sold_before, usual_before) = (sold.units, usually_sold.units)
     for day, is_open in open_days(fare.sales, now) {
+      invariant sold >= 20 and usually_sold >= 20
+      invariant sold.units == sold_before + 1000 * sold_freely(fare, day, now)
+      invariant usually_sold.units == usual_before + usual_while_free(fare, day, now)
+
       if is_open and fare.usual.on(day) is some(usual) {
         sold += Bookings.units(1000 * fare.sales.bookings(day))
         usually_sold += usual
@@ -71,9 +106,18 @@ fn strength_of(fares: [Fare], now: Moment) -> Strength {
 }
 
 fn curve_of(fare: Fare, strength: Strength, is_called_off: Bool, now: Moment) -> Curve {
+  proved require strength >= 0 and are_apart(fare.sales.closures)
+  claim is_curve(result, fare, strength, is_called_off, now)
+  claim if is_called_off or fare.sales.schedule.departs_at <= now { result.total.to_come == 0 }
+
   schedule = fare.sales.schedule
   var days = List<Point>(), to_date = Figures(0, 0, 0), unfilled_days = 0
-  for day in schedule.days_begun(schedule.departs_at) {
+  for done, day in schedule.days_begun(schedule.departs_at) {
+    invariant days.size == done and is_sum(to_date, days)
+    invariant if are_within_sales(fare.sales.holds, schedule) {
+      to_date.recorded == added_by(fare.sales.holds, schedule, schedule.first_day() + 1 - done)
+    }
+
     (on_day, is_unfilled) = forecast_day(fare, day, strength, is_called_off, now)
     if is_unfilled { unfilled_days += 1 }
     to_date = to_date.plus(on_day)
@@ -91,6 +135,14 @@ fn forecast_day(
   is_called_off: Bool,
   now: Moment,
 ) -> (Figures, Bool) {
+  proved require strength >= 0 and are_apart(fare.sales.closures)
+  claim is_day(result.0, fare, day, strength, is_called_off, now)
+  claim result.0.recorded == added_on(fare.sales, day)
+  claim result.1 == lacks_usual(fare, day, is_called_off, now)
+  claim if is_called_off or cutoff(fare.sales.schedule, day) <= now.micros() {
+    result.0.to_come == 0
+  }
+
   sales = fare.sales
   closed = closed_micros(sales.closures, sales.schedule, day)
   to_come = if is_called_off { 0 } else { sales.schedule.micros_to_come(day, now) }
@@ -104,6 +156,111 @@ fn forecast_day(
 
 // The demand in this much of a day, if it's spread evenly. The whole product is rounded just once.
 fn demand_during(micros: Int, usual: Bookings, strength: Strength) -> Bookings {
+  proved require micros >= 0 and usual >= 0 and strength >= 0
+  claim result >= 0
+    and is_rounded(result.units, usual.units * strength.units * micros, 1000 * 86_400_000_000)
+
   units = (usual.units * strength.units).mul_div(micros, 1000 * micros_per_day, :half_up)
   Bookings.units(units else panic("a share of a day's demand fits"))
+}
+
+// **Only free days.** A fare's day counts on both sides of a strength or on neither, and never if
+// the fare was closed for any of it.
+spec fn is_strength(strength: Strength, fares: [Fare], now: Moment) -> Bool {
+  sold = fares.sum(fare => sold_freely(fare, 731, now))
+  usual = fares.sum(fare => usual_while_free(fare, 731, now))
+  is_rounded(strength.units, 1_000_000 * (sold + 20), usual + 20_000)
+}
+
+spec fn sold_freely(fare: Fare, day_count: Int, now: Moment) -> Int {
+  range_list(0, day_count).sum(day => {
+    if stayed_open(fare.sales, day, now) and usual_units(fare, day) is not none {
+      booked_on(fare.sales, day)
+    } else {
+      0
+    }
+  })
+}
+
+// In thousandths.
+spec fn usual_while_free(fare: Fare, day_count: Int, now: Moment) -> Int {
+  range_list(0, day_count).sum(day => {
+    if stayed_open(fare.sales, day, now) and usual_units(fare, day) is some(usual) {
+      usual
+    } else {
+      0
+    }
+  })
+}
+
+spec fn usual_units(fare: Fare, day: Int) -> Int? {
+  if 0 <= day <= 730 and fare.usual.on(day) is some(usual) { usual.units } else { none }
+}
+
+spec fn is_curve(
+  shown: Curve,
+  fare: Fare,
+  strength: Strength,
+  is_called_off: Bool,
+  now: Moment,
+) -> Bool {
+  FareSales { schedule, holds, .. } = fare.sales
+  first_day = day_at(schedule, schedule.on_sale_at)
+
+  // **No day missing.** The days count down by one from the first day of sale to day 0.
+  has_every_day = shown.days.size == first_day + 1 and every index, point in shown.days {
+    point.days_before == first_day - index
+      and point.usual == fare.usual.on(point.days_before)
+      and is_day(point.on_day, fare, point.days_before, strength, is_called_off, now)
+  }
+
+  // **Nothing left out.** Each total sums the days so far, and the last has every addition.
+  adds_up = (every index, point in shown.days { is_sum(point.to_date, shown.days[..index + 1]) })
+    and is_sum(shown.total, shown.days)
+    and (shown.total.recorded == holds.size or not are_within_sales(holds, schedule))
+    and shown.unfilled_days
+      == shown.days.count(point => lacks_usual(fare, point.days_before, is_called_off, now))
+
+  shown.fare == fare.name and has_every_day and adds_up
+}
+
+spec fn is_day(
+  shown: Figures,
+  fare: Fare,
+  day: Day,
+  strength: Strength,
+  is_called_off: Bool,
+  now: Moment,
+) -> Bool {
+  opaque
+  closed = time_closed(fare.sales.closures, fare.sales.schedule, day)
+  ahead = time_to_come(fare, day, is_called_off, now)
+  seen = booked_while_closed(fare.sales, day)
+  shown.recorded == added_on(fare.sales, day) and match fare.usual.on(day) {
+    none => shown.unseen == 0 and shown.to_come == 0
+    some(usual) => {
+      whole_day = usual.units * strength.units
+      is_remainder(shown.unseen.units, 1000 * seen, whole_day * closed, 1000 * 86_400_000_000)
+        and is_rounded(shown.to_come.units, whole_day * ahead, 1000 * 86_400_000_000)
+    }
+  }
+}
+
+spec fn lacks_usual(fare: Fare, day: Day, is_called_off: Bool, now: Moment) -> Bool {
+  fare.usual.on(day) is none
+    and (was_closed_on(fare.sales.closures, fare.sales.schedule, day)
+      or time_to_come(fare, day, is_called_off, now) > 0)
+}
+
+// In microseconds.
+spec fn time_to_come(fare: Fare, day: Int, is_called_off: Bool, now: Moment) -> Int {
+  schedule = fare.sales.schedule
+  from = max(cutoff(schedule, day + 1), max(now.micros(), schedule.on_sale_at.micros()))
+  if is_called_off { 0 } else { max(cutoff(schedule, day) - from, 0) }
+}
+
+spec fn is_sum(sum: Figures, points: [Point]) -> Bool {
+  sum.recorded == points.sum(point => point.on_day.recorded)
+    and sum.unseen.units == points.sum(point => point.on_day.unseen.units)
+    and sum.to_come.units == points.sum(point => point.on_day.to_come.units)
 }

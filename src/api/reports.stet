@@ -353,9 +353,25 @@ fn usual_sales(ledger: Ledger, fares: [Name], chosen: Comparison, now: Moment) -
 
 // `usuals` has one for each of the flight's fares.
 fn forecast_of(ledger: Ledger, id: Str, flight: Flight, usuals: [Usual], now: Moment) -> Forecast {
+  // **All that's stored.** A fare's recorded total is every addition that the ledger has for it.
+  claim result.fares.size == flight.fares.size
+  claim if ledger.is_valid() and ledger.flights.row(id) == some(flight) {
+    every index, fare in flight.fares {
+      result.fares[index].fare == fare
+        and result.fares[index].total.recorded
+          == ledger.stored_holds(id).count(hold => hold.fare == fare)
+    }
+  }
+
+  claim if flight.called_off or flight.schedule.departs_at <= now { result.total.to_come == 0 }
+
   own = sales_by_fare(ledger, id, flight, now)
   var fares = List<forecast.Fare>()
   for index, name in flight.fares {
+    invariant fares.size == index and every done, fare in fares {
+      fare.name == flight.fares[done] and own.get(fare.name) == fare.sales
+    }
+
     sales = own.get(name) else panic("the flight sells this fare")
     fares.push(forecast.Fare { name, sales, usual: usuals[index] })
   }
