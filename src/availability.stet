@@ -11,7 +11,7 @@ pub data Closure is Json { from: Moment, until: Moment }
 // that the fare is already in.
 pub fn closures(changes: [FareChange], schedule: Schedule, now: Moment) -> List<Closure> {
   require changes.map(change => change.at).is_sorted()
-  claim are_apart(result)
+  claim are_apart(result) and are_past(result, schedule, now)
 
   // **Just when it was closed.** A time is in a closure only if the latest change by then closed
   // the fare, or there's none yet and the earliest opens it by departure. No such time in the
@@ -33,7 +33,7 @@ pub fn closures(changes: [FareChange], schedule: Schedule, now: Moment) -> List<
   }
 
   for index, change in changes {
-    invariant are_apart(found)
+    invariant are_apart(found) and are_past(found, schedule, now)
     invariant every at: Moment {
       covers(found, at)
         == (schedule.on_sale_at <= at < end
@@ -111,6 +111,30 @@ pub spec fn time_closed(stretches: [Closure], schedule: Schedule, day: Int) -> I
 pub spec fn are_apart(stretches: [Closure]) -> Bool {
   (every closure in stretches { closure.from < closure.until })
     and every i in 1..stretches.size { stretches[i - 1].until < stretches[i].from }
+}
+
+// Each lies between the start of sales and now.
+pub spec fn are_past(stretches: [Closure], schedule: Schedule, now: Moment) -> Bool {
+  every closure in stretches { schedule.on_sale_at <= closure.from and closure.until <= now }
+}
+
+// A fare can't have been closed for more of a day than it has been on sale so far.
+pub proof fn closed_time_has_passed(
+  stretches: [Closure],
+  schedule: Schedule,
+  day: Int,
+  now: Moment,
+) {
+  require are_apart(stretches) and are_past(stretches, schedule, now)
+  claim time_closed(stretches, schedule, day) <= max(
+    min(cutoff(schedule, day), now.micros())
+      - max(cutoff(schedule, day + 1), schedule.on_sale_at.micros()),
+    0,
+  )
+
+  if stretches.last() is some(last) {
+    closed_time_has_passed(stretches[..stretches.size - 1], schedule, day, last.from)
+  }
 }
 
 spec fn covers(stretches: [Closure], at: Moment) -> Bool {

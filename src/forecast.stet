@@ -1,13 +1,15 @@
 // Forecasts a flight's final demand from what its peers usually sell, scaled to how well it's
 // selling itself.
 import json { Json }
-import ./availability { are_apart, closed_micros, time_closed, was_closed_on }
+import ./availability {
+  are_apart, are_past, closed_micros, closed_time_has_passed, time_closed, was_closed_on,
+}
 import ./curve { added_by, are_within_sales }
 import ./demand {
   Bookings, FareSales, added_on, booked_on, booked_while_closed, is_remainder, is_rounded,
   stayed_open,
 }
-import ./schedule { Day, cutoff, day_at, micros_per_day }
+import ./schedule { Day, Schedule, cutoff, day_at, micros_per_day }
 import ./usual { Usual, open_days }
 
 // One fare on the flight, and what its peers usually sell in it.
@@ -49,7 +51,7 @@ pub data Curve { fare: Text, total: Figures, unfilled_days: Int, days: List<Poin
 pub data Forecast { strength: Strength, total: Figures, fares: List<Curve> }
 
 pub fn build(fares: [Fare], is_called_off: Bool, now: Moment) -> Forecast {
-  proved require every fare in fares { are_apart(fare.sales.closures) }
+  proved require every fare in fares { has_sound_closures(fare.sales, now) }
   claim is_strength(result.strength, fares, now)
   claim result.fares.size == fares.size
   claim every index, fare in fares {
@@ -106,7 +108,7 @@ fn strength_of(fares: [Fare], now: Moment) -> Strength {
 }
 
 fn curve_of(fare: Fare, strength: Strength, is_called_off: Bool, now: Moment) -> Curve {
-  proved require strength >= 0 and are_apart(fare.sales.closures)
+  proved require strength >= 0 and has_sound_closures(fare.sales, now)
   claim is_curve(result, fare, strength, is_called_off, now)
   claim if is_called_off or fare.sales.schedule.departs_at <= now { result.total.to_come == 0 }
 
@@ -135,7 +137,7 @@ fn forecast_day(
   is_called_off: Bool,
   now: Moment,
 ) -> (Figures, Bool) {
-  proved require strength >= 0 and are_apart(fare.sales.closures)
+  proved require strength >= 0 and has_sound_closures(fare.sales, now)
   claim is_day(result.0, fare, day, strength, is_called_off, now)
   claim result.0.recorded == added_on(fare.sales, day)
   claim result.1 == lacks_usual(fare, day, is_called_off, now)
@@ -143,12 +145,23 @@ fn forecast_day(
     result.0.to_come == 0
   }
 
+  // **Never twice.** What's unseen and to come together is at most the demand of the day's time on
+  // sale, give or take their rounding. A day that has yet to begin has nothing unseen.
+  claim if fare.usual.on(day) is some(usual) {
+    (result.0.unseen.units + result.0.to_come.units - 1) * 1000 * 86_400_000_000
+      <= usual.units * strength.units * time_on_sale(fare.sales.schedule, day)
+  }
+
+  claim if now.micros() <= cutoff(fare.sales.schedule, day + 1) { result.0.unseen == 0 }
+
   sales = fare.sales
+  proof closed_time_has_passed(sales.closures, sales.schedule, day, now)
   closed = closed_micros(sales.closures, sales.schedule, day)
   to_come = if is_called_off { 0 } else { sales.schedule.micros_to_come(day, now) }
   recorded = sales.additions(day)
   usual = fare.usual.on(day) else return (Figures(recorded, 0, 0), closed > 0 or to_come > 0)
 
+  proof shares_fit(usual.units * strength.units, closed, to_come, time_on_sale(sales.schedule, day))
   seen = Bookings.units(1000 * sales.bookings_while_closed(day))
   unseen = max(demand_during(closed, usual, strength) - seen, 0)
   (Figures(recorded, unseen, demand_during(to_come, usual, strength)), false)
@@ -162,6 +175,10 @@ fn demand_during(micros: Int, usual: Bookings, strength: Strength) -> Bookings {
 
   units = (usual.units * strength.units).mul_div(micros, 1000 * micros_per_day, :half_up)
   Bookings.units(units else panic("a share of a day's demand fits"))
+}
+
+spec fn has_sound_closures(sales: FareSales, now: Moment) -> Bool {
+  are_apart(sales.closures) and are_past(sales.closures, sales.schedule, now)
 }
 
 // **Only free days.** A fare's day counts on both sides of a strength or on neither, and never if
@@ -259,8 +276,17 @@ spec fn time_to_come(fare: Fare, day: Int, is_called_off: Bool, now: Moment) -> 
   if is_called_off { 0 } else { max(cutoff(schedule, day) - from, 0) }
 }
 
+spec fn time_on_sale(schedule: Schedule, day: Int) -> Int {
+  max(cutoff(schedule, day) - max(cutoff(schedule, day + 1), schedule.on_sale_at.micros()), 0)
+}
+
 spec fn is_sum(sum: Figures, points: [Point]) -> Bool {
   sum.recorded == points.sum(point => point.on_day.recorded)
     and sum.unseen.units == points.sum(point => point.on_day.unseen.units)
     and sum.to_come.units == points.sum(point => point.on_day.to_come.units)
+}
+
+proof fn shares_fit(rate: Int, closed: Int, to_come: Int, on_sale: Int) {
+  require rate >= 0 and closed + to_come <= on_sale
+  claim rate * closed + rate * to_come <= rate * on_sale
 }

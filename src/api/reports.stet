@@ -226,6 +226,7 @@ fn sales_by_fare(ledger: Ledger, id: Str, flight: Flight, now: Moment) -> Map<Te
     sold.schedule == flight.schedule
       and sold.holds == ledger.stored_holds(id).filter(hold => hold.fare == fare)
       and availability.are_apart(sold.closures)
+      and availability.are_past(sold.closures, sold.schedule, now)
   }
 
   claim if ledger.is_valid() and ledger.flights.row(id) == some(flight) {
