@@ -1,7 +1,7 @@
 # Flight Booking Curves
 
-An HTTP service that totals an airline's booking events by days before departure, and estimates the
-demand that went unseen while a fare was closed.
+An HTTP service that totals an airline's booking events by days before departure, estimates the
+demand that went unseen while a fare was closed, and forecasts each flight's final demand.
 
 ## Running it
 Build it with `stet build`, and give it a list of `name:token` pairs, separated by commas, for each
@@ -44,18 +44,22 @@ Managers can also call the analysts' routes. An error is `{"error": code, "messa
 | Analyst | `GET /flights/:id/demand/:fare?group=` | The same for one fare, day by day, with its closures |
 | Analyst | `GET /flights/:id/pace?group=` | `ahead`, `on_pace`, `behind` or `unknown` |
 | Analyst | `GET /pace?status=&group=&limit=&from=` | The pace of the flights on sale, by departure |
+| Analyst | `GET /flights/:id/forecast?group=` | The flight's strength, and each fare's recorded, unseen, to-come and forecast demand |
+| Analyst | `GET /flights/:id/forecast/:fare?group=` | The same for one fare, on every day from the first day of sale to day 0 |
+| Analyst | `GET /forecasts?group=&limit=&from=` | The strength and total forecast of the flights on sale, by departure |
 | Analyst | `GET /groups`, `GET /holidays` | What managers have defined |
 | Manager | `PUT` or `DELETE /groups/:id` and `/holidays/:id` | Defines or removes one |
 | Anyone | `GET /healthz` | Whether the service is ready |
 
 Every query parameter is optional. `/pace` judges `limit` flights a page (20, or up to 50), and
 shows those with `status`. So a page may be empty: pass its `next` as `from` until that's null.
+`/forecasts` has the same flights and pages, but no `status`.
 
 ### Called-off flights
 The feed calls a flight off by sending it with `"called_off": true`. That's false when it's left out,
-even on a resend. No flight is compared with a called-off one, and `/pace` doesn't list it, so it
-takes no place in `max_flights` or `limit`. Its own reports still answer, and its events are still
-accepted. Calling it off cancels nobody.
+even on a resend. No flight is compared with a called-off one, and `/pace` and `/forecasts` don't list
+it, so it takes no place in `max_flights` or `limit`. Its own reports still answer, though its
+forecast has nothing to come, and its events are still accepted. Calling it off cancels nobody.
 
 ### Events
 Each event has a `type`, an `id` of its own and the time it happened, `at`.
@@ -91,7 +95,7 @@ until then. A fare with no events is open throughout, even one that's added to t
 |-|-|-|
 | `weekdays`, `hours`, `periods` | all | The local weekdays, hours and dates on which its flights depart |
 | `max_flights` | 52 | A flight is compared with this many, up to 200, that depart nearest to it |
-| `min_flights` | 1 | With fewer to go by, there's no estimate or pace |
+| `min_flights` | 1 | With fewer to go by, there's no estimate, pace or `usual` |
 | `tolerance_percent`, `tolerance_bookings` | 10, 2 | A flight is on pace while it's within either of these |
 
 Unless `?group=` names one, a flight uses the first group by name that has it, or else the flights
@@ -115,7 +119,7 @@ holidays as it does, or like it during none. A holiday without `airports` applie
 
 ### What limits an estimate
 - It isn't scaled to how well the flight itself sold. Fares tend to close on the stronger flights,
-  so that makes it more likely to be low than high.
+  so that makes it more likely to be low than high. A forecast is scaled.
 - Only the nearest `max_flights` are tried, and `compared_with` lists them even if they're no use.
   Flights with more days left aren't tried, and a minute's closure rules a flight out for that day.
   So a day can be `unfilled`, or a pace `unknown`, though another flight could have answered.
@@ -123,6 +127,52 @@ holidays as it does, or like it during none. A holiday without `airports` applie
 - A cancellation and a new booking on one flight, as for a change of fare, is a new addition.
 - Each fare is estimated alone. Someone who found one closed and bought a dearer one may be counted
   twice in the flight's total.
+
+## Forecasts
+A forecast says where a flight's demand will end up. Each total has `recorded` additions, as in
+demand, `unseen` demand, demand `to_come`, and their sum, `forecast`. Flights that have departed or
+aren't on sale yet have forecasts too.
+
+- **The flights compared** are chosen as for demand, but only from those that have departed.
+- **`usual`,** for a fare and day, is the average sales of those that were on sale with the fare open
+  all of that day. It's null if there are fewer than `min_flights`. Sales are counted as in demand.
+- **`strength`** is (the flight's sales + 20) / (usual sales + 20), over all its fares, so 1.5 means
+  half as much again as usual. The 20 keeps a few early bookings from swinging it. A fare's day
+  counts only if it's over, has a `usual`, and the flight was on sale with that fare open all of it.
+- **A day's `unseen`** is `usual` × `strength` × the part of the day for which the fare has been
+  closed so far, even today. Sales during a closure are taken off as in demand, down to zero.
+- **A day's `to_come`** is `usual` × `strength` × the part of the day that's after both now and the
+  start of sales. It counts even if the fare is closed now. A called-off flight has none.
+- **A day without `usual`** gets neither. It's one of the `unfilled_days` if it has closed time or
+  time to come.
+
+`usual`, `strength` and each of those products are rounded to the nearest thousandth, halves up, and
+the rest is worked out from the rounded values. Totals are exact sums.
+
+### Forecast or demand?
+Use the forecast to decide something about a flight that's still on sale, such as whether to close a
+cheap fare. Demand stops at the last whole day, apart from what's recorded. Also use the forecast for
+the unseen demand of a flight that sold much better or worse than its peers, even once it has flown.
+
+Use demand for a figure that isn't scaled by the flight's own sales, as when one large party has
+skewed its strength, or to see each closure. It also compares with flights that haven't departed, so
+it may answer on a new route where a forecast can't. The two `unseen` figures are estimates of the
+same thing, so don't add them.
+
+### What limits a forecast
+Apart from the scaling, what limits an estimate limits a forecast too. Also:
+- It's demand, and not passengers on board. It knows nothing of the seats that are left, takes off no
+  cancellations, and expects no more flight changes.
+- One strength is applied to every fare and day. A flight that only sold earlier than usual, or to
+  one large party, looks strong throughout. So does one whose buyers moved up from a closed fare.
+- With few days to go by, strength stays near 1, so an early forecast is mostly the peers' average.
+- `usual` comes from flights that stayed open, which tend to be the weaker ones, and may come from
+  just one. Raise `min_flights` to ask for more.
+- A forecast with `unfilled_days` is likely to be low. That's so for a flight that went on sale
+  earlier than its peers, or a fare that they all closed. `/forecasts` doesn't show that count.
+- Demand is taken to be even through a day. Today's sales are recorded at once, but only move
+  strength when the day is over.
+- It's one figure, with no range around it.
 
 ## What's proved
 **Events**
@@ -161,9 +211,21 @@ holidays as it does, or like it during none. A holiday without `airports` applie
   nearest thousandth.
 - It's `unknown` just when there are too few of those, or none of the flight's own days is over.
   Otherwise it's `on_pace` within either tolerance, `ahead` above both and `behind` below both.
-- The flights that are chosen for pace and demand never include the flight itself, a called-off one
+- The flights that are chosen for any report never include the flight itself, a called-off one
   or one outside the group that's used, and are at most `max_flights`. Which flights are in a group
   is only tested. So is that none is missed or chosen twice, and that a called-off one takes no place.
+
+**Forecasts**
+- Every forecast is its recorded figure plus its unseen and to-come ones, which are never negative.
+- `usual`, `strength`, each day's figures and `unfilled_days` are just as described above, with their
+  rounding. So a day on which a fare was closed adds nothing for it to either side of strength.
+- Closed time is all before now, and time to come all after. A day's unseen and to-come demand
+  together are at most `usual` × `strength` × the part of it that's on sale, plus 0.001 for rounding.
+  A flight that has departed or is called off has nothing to come.
+- A fare has each day once, from the first day of sale to day 0. Its days sum to its totals, and the
+  fares to the flight's. A fare's recorded total is all the additions that are stored for it.
+- A search among departed flights finds no others. That the forecast routes ask for that search is
+  only tested. So is that each fare is given its own `usual`, even where a page's flights share them.
 
 **Where the proofs stop.** They trust the store's library, and end before a reply is written as JSON.
 Reading a flight's seats from the store is proved. Otherwise, the proofs about reports start from
@@ -171,12 +233,14 @@ the seats, fare events, flights and settings that a route passes in. That a book
 flight's fares rests on the check below that no fare is removed.
 
 **Only tested:** what the routes pass in and reply, reading fare events from the store, choosing the
-group and the nearest flights with the same holidays, and the pages of `/pace`. For those,
-[a test](src/api/drawn.tests) draws flights, groups, holidays and dated events, and compares each
-report with [a plain model](src/api/model.tests). Other tests cover reading requests, that a batch
-is saved whole through crashes and races, which reason a refused event is given, who may call each
-route, that a token in two lists stops the start, and that choosing flights doesn't read a route's
-whole history.
+group and the nearest flights with the same holidays, and the pages of `/pace` and `/forecasts`. For
+those, [a test](src/api/drawn.tests) draws flights, groups, holidays and dated events, and compares
+each report with [a plain model](src/api/model.tests). Other tests cover reading requests, that a
+batch is saved whole through crashes and races, which reason a refused event is given, who may call
+each route, that a token in two lists stops the start, and that choosing flights doesn't read a
+route's whole history. [A script](test/largest.py) checks that a full page of forecasts on one route
+answers within 10 seconds, with 200 flights to compare, 52 fares and 730 days. A page takes longer
+if its flights each have other peers or fares, and then more so the more events those peers have.
 
 **Checked on every write:** only the feed changes flights and bookings, only managers change groups
 and holidays, those stay within their quotas, and no event, flight or fare is removed.

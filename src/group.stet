@@ -39,7 +39,7 @@ pub data Group is Json {
   weekdays: List<Weekday> = [],
   hours: List<time.Hour> = [],
   periods: Periods = [],
-  min_flights: FlightCount = 1,     // With fewer to go by, there's no estimate or pace.
+  min_flights: FlightCount = 1,     // With fewer to go by, there's no estimate, pace or usual.
   max_flights: FlightCount = 52,    // Only this many are used, those that depart nearest in time.
   tolerance_percent: Percent = 10,  // A flight is on pace while it's within either tolerance.
   tolerance_bookings: u16 = 2,
