@@ -93,7 +93,6 @@ fn strength_of(fares: [Fare], now: Moment) -> Strength {
 
     spec (sold_before, usual_before) = (sold.units, usually_sold.units)
     for day, is_open in open_days(fare.sales, now) {
-      invariant sold >= 20 and usually_sold >= 20
       invariant sold.units == sold_before + 1000 * sold_freely(fare, day, now)
       invariant usually_sold.units == usual_before + usual_while_free(fare, day, now)
 

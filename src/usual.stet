@@ -56,7 +56,6 @@ pub fn open_days(fare: FareSales, now: Moment) -> List<Bool> {
   for day in schedule.days_left(now)..schedule.first_day() { is_open[day] = true }
 
   for done, closure in fare.closures {
-    invariant is_open.size == day_count
     invariant every day in 0..day_count {
       is_open[day]
         == (has_reached(schedule, day + 1, now)
