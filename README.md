@@ -151,7 +151,7 @@ the rest is worked out from the rounded values. Totals are exact sums.
 
 ### Forecast or demand?
 Use the forecast to decide something about a flight that's still on sale, such as whether to close a
-cheap fare. Demand stops at the last whole day, apart from what's recorded. Also use the forecast for
+cheap fare, since demand has nothing to come and doesn't fill today. Also use the forecast for
 the unseen demand of a flight that sold much better or worse than its peers, even once it has flown.
 
 Use demand for a figure that isn't scaled by the flight's own sales, as when one large party has
