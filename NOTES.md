@@ -3,9 +3,13 @@
 ## Open questions
 The spec leaves these open. Each says what the service does until the owner decides.
 
-- **Should a called-off flight go on gaining unseen demand?** It does, in its forecast as in its
-  demand, for as long as a fare is closed. So if the feed closes the fares when it calls a flight
-  off, what would have been to come turns into unseen demand as the days pass.
+- **May `against` name a called-off flight?** The ticket allows any flight, but rule 8 says that a
+  called-off one affects no comparison, and that rule is kept. The reply is 200 and `unknown`, with no
+  `usual_net`, `flights_compared` 0 and no flight in `compared_with`.
+- **What if the flight that `against` names has no figure for `days_before`?** Its own day of that
+  number may not be over yet (rule 6), or may have ended before it went on sale. Either way it's listed
+  in `compared_with`, but the pace is `unknown`, with no `usual_net` and `flights_compared` 0. As in an
+  average, a flight that wasn't on sale yet isn't taken to have 0 bookings.
 
 ## Rules that must always hold
 1. Net bookings equal additions minus cancellations, which is how many passengers hold a seat.
@@ -23,6 +27,7 @@ The spec leaves these open. Each says what the service does until the owner deci
 11. No moment of a flight's sales counts as both unseen and to come, and a departed flight has nothing
     to come.
 12. A day on which a fare was closed adds nothing for that fare to either side of the flight's strength.
+13. With `against`, a flight is never compared with a third one.
 
 ## Other rules
 - If another refusal applies to an event as well as `after_departure`, the other is given. A late
@@ -48,6 +53,9 @@ The spec leaves these open. Each says what the service does until the owner deci
   by the flight's latest departure time, so the event counts if the flight is put back to it or later.
 - A closure that's still going on reaches only to now. So a booking that's dated ahead isn't taken off
   a forecast's unseen demand until its time has passed.
+- An empty `against` isn't a well-formed id, so it gets 400, though an empty `group` is ignored.
+- If a pace request's flight or group is refused, and `against` is also unknown, empty or the flight
+  itself, the error is the one for the flight or group.
 - For pace and demand, a flight isn't compared with flights that have more days left than it has. For
   a forecast, it's compared only with flights that have departed, which they have from that instant.
 - Of flights that depart equally near to it, the earlier is chosen, and then the first by id.

@@ -127,6 +127,8 @@ holidays as it does, or like it during none. A holiday without `airports` applie
 - A cancellation and a new booking on one flight, as for a change of fare, is a new addition.
 - Each fare is estimated alone. Someone who found one closed and bought a dearer one may be counted
   twice in the flight's total.
+- A called-off flight goes on gaining unseen demand while a fare is closed, up to its departure time,
+  since the feed doesn't say when it was called off.
 
 ## Forecasts
 A forecast says where a flight's demand will end up. Each total has `recorded` additions, as in
