@@ -50,16 +50,7 @@ pub fn choose(
   }
 
   calendar = Calendar.of(state, flight)
-  group_name = wanted_group else first_group_with(state, flight)
-  group = match group_name {
-    some(name) => group_named(state, name)
-    none => default_group(flight, calendar)
-  }
-
-  if not group.has(flight) {
-    fail error.conflict("the flight isn't in that group", code: "not_in_group")
-  }
-
+  (group_name, group) = group_for(state, flight, wanted_group, calendar)
   latest = among.latest_departure(flight, now)
   times = times_to_search(state, group, calendar, latest)
   peers = nearest(state, flight, group, times, (other_id, other) => {
@@ -71,6 +62,52 @@ pub fn choose(
   })
 
   Comparison { group_name, group, holidays: calendar.during.keys(), peers }
+}
+
+// Compares a flight with the one that an analyst has named, however unlike they are. Its group
+// gives only the tolerances.
+pub fn against(
+  state: State,
+  id: Str,
+  flight: Flight,
+  wanted_group: Text?,
+  named_id: Str,
+) -> Comparison {
+  calendar = Calendar.of(state, flight)
+  (group_name, group) = group_for(state, flight, wanted_group, calendar)
+  if named_id.is_empty() or named_id == id {
+    fail error.with_field(error.bad_request("must be another flight's id"), "against")
+  }
+
+  named = state.ledger.flights.get(named_id)
+    else fail error.not_found("there's no such flight to compare with")
+  Comparison {
+    group_name,
+    group: Group { ..group, min_flights: 1 },
+    holidays: calendar.during.keys(),
+    // A called-off flight affects no comparison, even if it's asked for.
+    peers: if named.called_off { [] } else { [(named_id, named)] },
+  }
+}
+
+// The group that a flight uses, and its name if it's a manager's.
+fn group_for(
+  state: State,
+  flight: Flight,
+  wanted_group: Text?,
+  calendar: Calendar,
+) -> (Text?, Group) {
+  group_name = wanted_group else first_group_with(state, flight)
+  group = match group_name {
+    some(name) => group_named(state, name)
+    none => default_group(flight, calendar)
+  }
+
+  if not group.has(flight) {
+    fail error.conflict("the flight isn't in that group", code: "not_in_group")
+  }
+
+  (group_name, group)
 }
 
 pub fn group_named(state: State, name: Str) -> Group {

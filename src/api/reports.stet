@@ -63,14 +63,20 @@ fn Basis.of(chosen: Comparison) -> Basis {
   }
 }
 
-data GroupQuery is http.Query { group: Name? }
+// An empty `against` is `some(none)`. If it were taken as left out, the reply would be an average
+// of flights that weren't asked for.
+data FlightPaceQuery is http.Query { group: Name?, against: Name?? }
 data PaceReport is Json { flight: Text, pace: Flat<Pace>, compared_with: Basis }
 
-fn show_pace(_: Analyst, request: Request, id: Name, query: GroupQuery) -> PaceReport {
+fn show_pace(_: Analyst, request: Request, id: Name, query: FlightPaceQuery) -> PaceReport {
   now = Clock.now()
   database.read(request, state => {
     flight = error.found(state.ledger.flights.get(id))
-    chosen = comparison.choose(state, id, flight, query.group, now)
+    chosen = match query.against {
+      none => comparison.choose(state, id, flight, query.group, now)
+      some(named_id) => comparison.against(state, id, flight, query.group, named_id else "")
+    }
+
     judged = pace_of(state.ledger, id, flight, chosen, now)
     PaceReport { flight: id, pace: Flat(judged), compared_with: Basis.of(chosen) }
   })
@@ -143,6 +149,7 @@ fn sales_of(ledger: Ledger, id: Str, flight: Flight) -> pace.Sales {
   pace.Sales { schedule: flight.schedule, holds: ledger.holds_on(id) }
 }
 
+data GroupQuery is http.Query { group: Name? }
 data FareTotal { fare: Text, total: Demand, unfilled_days: Int }
 
 data DemandReport is Json {
