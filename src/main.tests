@@ -85,6 +85,7 @@ fn set_up_airline(name: Str) -> Customer {
   _ = as_manager().put("/groups/{name}", `{"routes":[{"origin":"LHR","destination":"JFK"}]}`)
   _ = as_manager()
     .put("/holidays/{name}", `{"periods":[{"first":"2027-02-01","last":"2027-03-31"}]}`)
+  _ = as_analyst().get("/flights/A/pace?group={name}&against=B")
   _ = as_analyst().get("/flights/A/demand/Q?group={name}")
   _ = as_analyst().get("/flights/A/forecast/Q?group={name}")
   Customer { people: [as_feed(), as_manager(), as_analyst()] }

@@ -76,6 +76,9 @@ def check_reports():
 
     flights = timed("analyst", "GET", "/pace?limit=50")["flights"]
     assert [flight["status"] for flight in flights] == ["behind"] + ["on_pace"] * 49
+    for query, compared in [("", 200), (f"?against=D-{FLOWN}", 1)]:
+        pace = timed("analyst", "GET", f"/flights/D0/pace{query}")
+        assert pace["usual_net"] == PASSENGERS and pace["flights_compared"] == compared
 
     total = {"recorded": 0, "unseen": PASSENGERS, "to_come": 0, "forecast": PASSENGERS}
     forecast = timed("analyst", "GET", "/flights/D0/forecast")

@@ -226,6 +226,19 @@ fn check_pace_and_demand(airline: Airline, id: Str, group: Text?) {
   check_demand(airline, id, query, chosen)
 }
 
+fn check_pace_against(airline: Airline, id: Str, group: Text?, named: Str) {
+  path = "/flights/{id}/pace?group={group else ""}&against={named}"
+  match airline.compare(id, group, Clock.now()) {
+    none => expect as_analyst().get(path).status() == 409
+    some(_) if named == id => expect as_analyst().get(path).status() == 400
+    some(usual) => {
+      chosen = airline.against(named, usual)
+      expect json.decode<Pace>(get_compared(path, chosen).body)
+        == airline.pace(id, chosen, Clock.now())
+    }
+  }
+}
+
 // Today's figures move with the clock, which the server read at some time since the request was
 // sent. This returns none if a thousandth has tipped since then, and the caller then asks again.
 fn steady_forecast(airline: Airline, id: Str, chosen: Comparison, sent_at: Moment) -> Forecast? {
@@ -323,6 +336,7 @@ fn check_reports(airline: Airline, edit rng: Rng) {
     fare: Text? = if rng.chance(0.5) { pick(edit rng, flight.fares) } else { none }
     check_curve(airline, id, fare)
     check_pace_and_demand(airline, id, group)
+    check_pace_against(airline, id, group, named: pick(edit rng, airline.flights.keys()))
     check_forecast(airline, id, group)
   }
 }

@@ -97,6 +97,13 @@ pub fn Airline.compare(
   Comparison { group, basis: Basis { group: chosen?.key, holidays, flights } }
 }
 
+// Puts the flight that `against` names in place of those that were chosen.
+pub fn Airline.against(self, named: Str, take chosen: Comparison) -> Comparison {
+  chosen.basis.flights = if @flight(named).called_off { [] } else { [named] }
+  chosen.group.min_flights = 1
+  chosen
+}
+
 // The day on which something that happens at this time is counted.
 fn day_of(flight: Flight, at: Moment) -> Int {
   var day = 0
@@ -181,9 +188,9 @@ pub data Pace {
 
 pub Pace is Json { writes_null = true }
 
-// Returns none if the flight wasn't on sale by the end of that day.
-fn Airline.net_on(self, id: Str, day: Int) -> Int? {
-  if day_end(@flight(id), day) < @flight(id).schedule.on_sale_at { return none }
+// Returns none if that day isn't over, or the flight wasn't on sale by the end of it.
+fn Airline.net_on(self, id: Str, day: Int, now: Moment) -> Int? {
+  if not (@flight(id).schedule.on_sale_at <= day_end(@flight(id), day) <= now) { return none }
   tally(@moves(id, none).filter(move => move.day >= day)).net
 }
 
@@ -197,8 +204,8 @@ pub fn Airline.pace(self, id: Str, chosen: Comparison, now: Moment) -> Pace {
     status: "unknown",
   }
 
-  pace.net = @net_on(id, day) else return pace
-  others = chosen.basis.flights.filter_map(peer => @net_on(peer, day))
+  pace.net = @net_on(id, day, now) else return pace
+  others = chosen.basis.flights.filter_map(peer => @net_on(peer, day, now))
   pace.flights_compared = others.size
   if others.size < chosen.group.min_flights { return pace }
 
