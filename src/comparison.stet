@@ -73,6 +73,16 @@ pub fn against(
   wanted_group: Text?,
   named_id: Str,
 ) -> Comparison {
+  // **No third flight.** Its one peer is the named flight, unless that's called off.
+  claim if succeeds {
+    named_id != id
+      and state.ledger.flights.row(named_id) is some(stored)
+      and result.peers.size == (if stored.called_off { 0 } else { 1 })
+      and every (peer_id, peer) in result.peers { peer_id == named_id and peer == stored }
+  }
+
+  claim if succeeds { result.group.has(flight) and result.group.min_flights == 1 }
+
   calendar = Calendar.of(state, flight)
   (group_name, group) = group_for(state, flight, wanted_group, calendar)
   if named_id.is_empty() or named_id == id {

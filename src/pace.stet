@@ -44,6 +44,16 @@ pub fn judge(flight: Sales, peers: [Sales], group: Group, now: Moment) -> Pace {
     2 * error.abs() <= result.flights_compared
   }
 
+  // With one peer, that's just its own figure.
+  claim if peers.size == 1 and result.usual_net is some(usual) {
+    usual.units == 1000 * seats_held(peers[0].holds, peers[0].schedule, result.days_before)
+  } by {
+    prove peers == [peers[0]]
+    prove result.flights_compared == 1
+    prove total_held(peers, result.days_before, now)
+      == seats_held(peers[0].holds, peers[0].schedule, result.days_before)
+  }
+
   // **Always judged,** if there are enough flights to go by.
   claim (result.status is :unknown) == (result.flights_compared < group.min_flights)
   claim (result.status is :unknown) == (result.usual_net is none)

@@ -16,6 +16,7 @@ import /src/forecast { Figures, Forecast, Strength }
 import /src/group { FlightCount }
 import /src/ledger { Ledger }
 import /src/pace { Pace }
+import /src/schedule { has_reached }
 import /src/state { State, database }
 import /src/usual { Usual }
 
@@ -70,16 +71,44 @@ data PaceReport is Json { flight: Text, pace: Flat<Pace>, compared_with: Basis }
 
 fn show_pace(_: Analyst, request: Request, id: Name, query: FlightPaceQuery) -> PaceReport {
   now = Clock.now()
-  database.read(request, state => {
-    flight = error.found(state.ledger.flights.get(id))
-    chosen = match query.against {
-      none => comparison.choose(state, id, flight, query.group, now)
-      some(named_id) => comparison.against(state, id, flight, query.group, named_id else "")
-    }
+  database.read(request, state => pace_report(state, id, query, now))
+}
 
-    judged = pace_of(state.ledger, id, flight, chosen, now)
-    PaceReport { flight: id, pace: Flat(judged), compared_with: Basis.of(chosen) }
-  })
+fn pace_report(state: State, id: Str, query: FlightPaceQuery, now: Moment) -> PaceReport {
+  // **No third flight.** With `against`, no other is listed or counted.
+  claim if succeeds and query.against is some(named_id) {
+    result.pace.value.flights_compared <= result.compared_with.flights.size <= 1
+      and every listed in result.compared_with.flights { named_id is some(name) and listed == name }
+  }
+
+  // **The same day.** What's usual is the seats that were held on the named flight, as many days
+  // before its own departure. There's no figure if it hasn't reached that day, or is called off.
+  claim if succeeds and query.against is some(some(named_id)) {
+    day = result.pace.value.days_before
+    state.ledger.flights.row(named_id) is some(named)
+      and state.ledger.flights.row(id) is some(own)
+      and if has_reached(own.schedule, day, now)
+          and has_reached(named.schedule, day, now)
+          and not named.called_off {
+            result.pace.value.flights_compared == 1
+              and result.pace.value.usual_net is some(usual_net)
+              and usual_net.units
+                == 1000 * curve.seats_held(state.ledger.stored_holds(named_id), named.schedule, day)
+          } else {
+            result.pace.value.flights_compared == 0
+              and result.pace.value.usual_net is none
+              and result.pace.value.status is :unknown
+          }
+  }
+
+  flight = error.found(state.ledger.flights.get(id))
+  chosen = match query.against {
+    none => comparison.choose(state, id, flight, query.group, now)
+    some(named_id) => comparison.against(state, id, flight, query.group, named_id else "")
+  }
+
+  judged = pace_of(state.ledger, id, flight, chosen, now)
+  PaceReport { flight: id, pace: Flat(judged), compared_with: Basis.of(chosen) }
 }
 
 type PageSize = Int where 1 <= it <= 50
@@ -141,7 +170,30 @@ fn flights_on_sale(
 }
 
 fn pace_of(ledger: Ledger, id: Str, flight: Flight, chosen: Comparison, now: Moment) -> Pace {
+  claim result.flights_compared <= chosen.peers.size
+  claim (result.usual_net is none) == (result.flights_compared < chosen.group.min_flights)
+  claim (result.usual_net is none) == (result.status is :unknown)
+
+  // A lone peer is counted if both flights have reached the day, and gives all that's stored for
+  // it.
+  claim if chosen.peers.size == 1 {
+    (peer_id, peer) = chosen.peers[0]
+    day = result.days_before
+    (result.flights_compared == 1)
+        == (has_reached(flight.schedule, day, now) and has_reached(peer.schedule, day, now))
+      and if result.usual_net is some(usual_net) {
+        usual_net.units == 1000 * curve.seats_held(ledger.stored_holds(peer_id), peer.schedule, day)
+      }
+  }
+
   peers = chosen.peers.map(((peer_id, peer)) => sales_of(ledger, peer_id, peer))
+  prove if chosen.peers.size == 1 {
+    (peer_id, peer) = chosen.peers[0]
+    peers == [peers[0]]
+      and peers[0].schedule == peer.schedule
+      and peers[0].holds == ledger.stored_holds(peer_id)
+  }
+
   pace.judge(sales_of(ledger, id, flight), peers, chosen.group, now)
 }
 
