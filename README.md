@@ -42,7 +42,7 @@ Managers can also call the analysts' routes. An error is `{"error": code, "messa
 | Analyst | `GET /flights/:id/curve?fare=` | Additions, cancellations and net bookings, on each day and to date |
 | Analyst | `GET /flights/:id/demand?group=` | Recorded, unseen and estimated demand for each fare |
 | Analyst | `GET /flights/:id/demand/:fare?group=` | The same for one fare, day by day, with its closures |
-| Analyst | `GET /flights/:id/pace?group=` | `ahead`, `on_pace`, `behind` or `unknown` |
+| Analyst | `GET /flights/:id/pace?group=&against=` | `ahead`, `on_pace`, `behind` or `unknown`, against similar flights or [one that you pick](#pace-against-one-flight) |
 | Analyst | `GET /pace?status=&group=&limit=&from=` | The pace of the flights on sale, by departure |
 | Analyst | `GET /flights/:id/forecast?group=` | The flight's strength, and each fare's recorded, unseen, to-come and forecast demand |
 | Analyst | `GET /flights/:id/forecast/:fare?group=` | The same for one fare, on every day from the first day of sale to day 0 |
@@ -54,6 +54,24 @@ Managers can also call the analysts' routes. An error is `{"error": code, "messa
 Every query parameter is optional. `/pace` judges `limit` flights a page (20, or up to 50), and
 shows those with `status`. So a page may be empty: pass its `next` as `from` until that's null.
 `/forecasts` has the same flights and pages, but no `status`.
+
+### Pace against one flight
+To compare a flight with one other, such as the same one last year, give that one's id as `against`.
+Its route, date, holidays and groups don't matter. For the two flights above:
+
+    curl '127.0.0.1:8080/flights/XX1-dec11/pace?against=XX1-dec04' -H "Authorization: Bearer $ANALYST"
+
+    {"flight":"XX1-dec11","days_before":0,"net":0,"usual_net":2.000,"flights_compared":1,
+     "status":"on_pace","compared_with":{"group":null,"holidays":[],"flights":["XX1-dec04"]}}
+
+- `usual_net` is the named flight's net bookings, at `days_before` its own departure.
+- `status` goes by the tolerances that the flight would use anyway, or those of `group`, which only
+  the flight itself has to be in. `min_flights` and `max_flights` don't apply.
+- It's `unknown`, with no `usual_net` and `flights_compared` 0, if none of the flight's own days is
+  over, or if the named flight hasn't finished that day, wasn't on sale by its end, or is called off.
+  So of two flights on sale, ask for the later one's pace against the earlier. A called-off one isn't
+  listed in `compared_with`.
+- An unknown `against` gets 404. One that's malformed, empty or the flight itself gets 400.
 
 ### Called-off flights
 The feed calls a flight off by sending it with `"called_off": true`. That's false when it's left out,
@@ -213,9 +231,14 @@ Apart from the scaling, what limits an estimate limits a forecast too. Also:
   nearest thousandth.
 - It's `unknown` just when there are too few of those, or none of the flight's own days is over.
   Otherwise it's `on_pace` within either tolerance, `ahead` above both and `behind` below both.
-- The flights that are chosen for any report never include the flight itself, a called-off one
-  or one outside the group that's used, and are at most `max_flights`. Which flights are in a group
-  is only tested. So is that none is missed or chosen twice, and that a called-off one takes no place.
+- Without `against`, the flights that are chosen for any report never include the flight itself, a
+  called-off one or one outside the group that's used, and are at most `max_flights`. Which flights
+  are in a group is only tested. So is that none is missed or chosen twice, and that a called-off one
+  takes no place.
+- With `against`, no flight but the named one is listed or counted, and it's never the flight itself.
+  If both have reached the day, and the named one isn't called off, `usual_net` is exactly the seats
+  that were held on it then. Otherwise the pace is `unknown`. Which requests are refused, and whose
+  tolerances are used, are only tested.
 
 **Forecasts**
 - Every forecast is its recorded figure plus its unseen and to-come ones, which are never negative.
@@ -230,9 +253,10 @@ Apart from the scaling, what limits an estimate limits a forecast too. Also:
   only tested. So is that each fare is given its own `usual`, even where a page's flights share them.
 
 **Where the proofs stop.** They trust the store's library, and end before a reply is written as JSON.
-Reading a flight's seats from the store is proved. Otherwise, the proofs about reports start from
-the seats, fare events, flights and settings that a route passes in. That a booking stays within its
-flight's fares rests on the check below that no fare is removed.
+Reading a flight's seats from the store is proved, and so is finding the flight that `against` names.
+Otherwise, the proofs about reports start from the seats, fare events, flights and settings that a
+route passes in. That a booking stays within its flight's fares rests on the check below that no
+fare is removed.
 
 **Only tested:** what the routes pass in and reply, reading fare events from the store, choosing the
 group and the nearest flights with the same holidays, and the pages of `/pace` and `/forecasts`. For
