@@ -47,11 +47,6 @@ pub fn judge(flight: Sales, peers: [Sales], group: Group, now: Moment) -> Pace {
   // With one peer, that's just its own figure.
   claim if peers.size == 1 and result.usual_net is some(usual) {
     usual.units == 1000 * seats_held(peers[0].holds, peers[0].schedule, result.days_before)
-  } by {
-    prove peers == [peers[0]]
-    prove result.flights_compared == 1
-    prove total_held(peers, result.days_before, now)
-      == seats_held(peers[0].holds, peers[0].schedule, result.days_before)
   }
 
   // **Always judged,** if there are enough flights to go by.
