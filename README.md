@@ -118,7 +118,8 @@ until then. A fare with no events is open throughout, even one that's added to t
 
 Unless `?group=` names one, a flight uses the first group by name that has it, or else the flights
 on its route and weekday. In any group, it's compared only with flights that depart during the same
-holidays as it does, or like it during none. A holiday without `airports` applies everywhere.
+holidays as it does, or like it during none, unless `against` names another. A holiday without
+`airports` applies everywhere.
 
 ## The figures
 - **Day n** is the 24 hours that end exactly n days before departure. Day 0 is the last.
@@ -145,8 +146,8 @@ holidays as it does, or like it during none. A holiday without `airports` applie
 - A cancellation and a new booking on one flight, as for a change of fare, is a new addition.
 - Each fare is estimated alone. Someone who found one closed and bought a dearer one may be counted
   twice in the flight's total.
-- A called-off flight goes on gaining unseen demand while a fare is closed, up to its departure time,
-  since the feed doesn't say when it was called off.
+- A called-off flight goes on gaining unseen demand while a fare is closed, in its forecast as in its
+  demand, since the feed doesn't say when it was called off.
 
 ## Forecasts
 A forecast says where a flight's demand will end up. Each total has `recorded` additions, as in
