@@ -196,10 +196,18 @@ Apart from the scaling, what limits an estimate limits a forecast too. Also:
 - It's one figure, with no range around it.
 
 ## What's proved
+The proofs cover recording an event and working out a report's figures. That a report starts from
+the right flights, fare events and settings is mostly only tested, as listed at the end. In
+every count, day 0 includes the bookings, cancellations and changes that are dated after departure.
+
 **Events**
-- A new event is accepted just when it fits the flights and seats that are recorded, isn't dated over
-  five minutes ahead, and adds nobody to a flight over 48 hours after it departs. One whose id is
-  already recorded changes nothing.
+- An event whose id is already recorded changes nothing.
+- A new event is accepted just when all of these hold, though it's saved only if its whole batch is:
+  - Its flights and fare have been sent, and it isn't dated over five minutes ahead.
+  - Anyone it removes has a seat on that flight, and anyone it adds has none.
+  - It isn't older than those passengers' last events on those flights.
+  - It adds nobody before a flight's sales start, or over 48 hours after it departs.
+  - If it's a flight change, its two flights are different.
 - A booking adds each of its passengers once, and a cancellation removes each once. A flight change
   takes each off one flight once, and puts them on the other once. None changes anyone else's seat,
   or whether a fare is open. A fare's event sets just that fare at that time, and changes no seat.
@@ -208,8 +216,8 @@ Apart from the scaling, what limits an estimate limits a forecast too. Also:
   fare that its flight lacks, or leave one from before the flight went on sale.
 
 **Curves**
-- A curve has each day once, in order, from the first day of sale to today. It goes further only for
-  an event that's dated later.
+- A curve has each day once, in order, from the first day of sale to today, or to day 0 once the
+  flight has departed. It goes past today only for an event that's dated later.
 - Each count is just the passengers who joined or left on that day, or by its end. The days sum to
   the totals, and the last total leaves nobody out.
 - Net bookings are additions minus cancellations, and to date they're the seats that were held then.
@@ -218,56 +226,61 @@ Apart from the scaling, what limits an estimate limits a forecast too. Also:
 - Every estimate is its recorded figure plus its unseen one, which is never negative.
 - A day's recorded figure is just its additions. A fare's days have no gap and sum to its totals,
   and its recorded total is all the additions that are stored for it.
-- A fare's closures cover just the times, in its sales so far, when its latest event had closed it,
-  and those before its earliest event, if that opens it and isn't dated after departure.
-- A day is filled just when a closure overlaps it, it's over, and enough of the flights that it's
-  compared with were on sale, with no closure, for all of the same day before their departures. It
-  then gets their average sales times the part of the day that was closed, to the nearest
-  thousandth, less its own sales that day strictly inside a closure, down to zero. Neither counts
-  flight changes. No other day gets unseen demand.
+- A fare's closures are just the times when it was closed, between the start of sales and now or
+  departure. It's closed from a `fare_closed` to the next `fare_opened`. It also starts closed if its
+  earliest event is a `fare_opened` that isn't dated after departure.
+- A day is filled just when it's over, the fare was closed for some of it, and at least `min_flights`
+  of the flights compared had the fare on sale and open for all of their own day of that number.
+- A filled day's unseen demand is just as [described above](#the-figures), to the nearest thousandth.
+  No other day gets any.
 
 **Pace**
-- Pace counts a flight on its latest whole day. Of the flights that it's compared with, it counts
-  those that have reached that day, on the same one. `usual_net` is their average then, to the
-  nearest thousandth.
-- It's `unknown` just when there are too few of those, or none of the flight's own days is over.
+- A flight is judged at the end of its latest whole day. A flight that it's compared with counts just
+  when its own day of that number is over, and it was on sale by the end of it. `usual_net` is those
+  flights' average net bookings then, to the nearest thousandth.
+- It's `unknown` just when too few flights count, or none of the flight's own days is over.
   Otherwise it's `on_pace` within either tolerance, `ahead` above both and `behind` below both.
-- Without `against`, the flights that are chosen for any report never include the flight itself, a
-  called-off one or one outside the group that's used, and are at most `max_flights`. Which flights
-  are in a group is only tested. So is that none is missed or chosen twice, and that a called-off one
-  takes no place.
 - With `against`, no flight but the named one is listed or counted, and it's never the flight itself.
-  If both have reached the day, and the named one isn't called off, `usual_net` is exactly the seats
-  that were held on it then. Otherwise the pace is `unknown`. Which requests are refused, and whose
-  tolerances are used, are only tested.
+  `usual_net` is exactly that one's net bookings on the same day. The pace is `unknown` just in
+  [the cases listed above](#pace-against-one-flight).
 
 **Forecasts**
 - Every forecast is its recorded figure plus its unseen and to-come ones, which are never negative.
 - `usual`, `strength`, each day's figures and `unfilled_days` are just as described above, with their
   rounding. So a day on which a fare was closed adds nothing for it to either side of strength.
-- Closed time is all before now, and time to come all after. A day's unseen and to-come demand
-  together are at most `usual` × `strength` × the part of it that's on sale, plus 0.001 for rounding.
-  A flight that has departed or is called off has nothing to come.
+- No moment counts as both unseen and to come. A day's unseen and to-come demand together are at
+  most `usual` × `strength` × the part of it that's on sale, plus 0.001 for rounding.
+- A flight that has departed or is called off has nothing to come.
 - A fare has each day once, from the first day of sale to day 0. Its days sum to its totals, and the
   fares to the flight's. A fare's recorded total is all the additions that are stored for it.
-- A search among departed flights finds no others. That the forecast routes ask for that search is
-  only tested. So is that each fare is given its own `usual`, even where a page's flights share them.
+
+**The flights compared, without `against`**
+- They never include the flight itself, a called-off one or one outside the group that's used, and
+  there are at most `max_flights`. The rest of the choice is only tested.
 
 **Where the proofs stop.** They trust the store's library, and end before a reply is written as JSON.
-Reading a flight's seats from the store is proved, and so is finding the flight that `against` names.
-Otherwise, the proofs about reports start from the seats, fare events, flights and settings that a
-route passes in. That a booking stays within its flight's fares rests on the check below that no
-fare is removed.
+They do cover reading a flight's seats from the store, and finding the flight that `against` names.
+They rely on the check below that no fare is removed.
 
-**Only tested:** what the routes pass in and reply, reading fare events from the store, choosing the
-group and the nearest flights with the same holidays, and the pages of `/pace` and `/forecasts`. For
-those, [a test](src/api/drawn.tests) draws flights, groups, holidays and dated events, and compares
-each report with [a plain model](src/api/model.tests). Other tests cover reading requests, that a
-batch is saved whole through crashes and races, which reason a refused event is given, who may call
-each route, that a token in two lists stops the start, and that choosing flights doesn't read a
-route's whole history. [A script](test/largest.py) checks that a full page of forecasts on one route
-answers within 10 seconds, with 200 flights to compare, 52 fares and 730 days. A page takes longer
-if its flights each have other peers or fares, and then more so the more events those peers have.
+**Only tested**
+- Which group and tolerances are used, and which flights are in a group or a holiday.
+- That the flights compared are the nearest with the same holidays, with none missed or chosen twice,
+  and that a called-off one takes no place in `max_flights`.
+- That a forecast is compared only with departed flights. The search for those is proved to find no
+  others, but not that the routes use it.
+- Reading fare events from the store, and giving each fare the other flights' sales and closures in
+  that same fare, even where a page's flights share them.
+- The pages of `/pace` and `/forecasts`, and what each reply shows.
+- Reading requests, which reports are refused, and which reason a refused event is given.
+- That a batch is saved whole through crashes and races.
+- Who may call each route, and that a token in two lists stops the start.
+- Speed. Choosing flights doesn't read a route's whole history. [A script](test/largest.py) checks that
+  a full page of forecasts on one route answers within 10 seconds, with 200 flights to compare, 52
+  fares and 730 days. A page takes longer if its flights differ in their fares or in the flights that
+  they're compared with, and then more so the more events those have.
+
+To test the reports, [one test](src/api/drawn.tests) draws flights, groups, holidays and dated events,
+and compares each report with [a plain model](src/api/model.tests).
 
 **Checked on every write:** only the feed changes flights and bookings, only managers change groups
 and holidays, those stay within their quotas, and no event, flight or fare is removed.
