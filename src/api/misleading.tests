@@ -1,0 +1,150 @@
+// The owner's cases of reports that could mislead without warning.
+import json
+import server/scenarios { Reply, kill, start }
+import /src/event { Booking, Cancellation, Event, FareEvent, FlightChange }
+import /src/flight { Name, Route }
+import /src/group { Group }
+import /src/main { TestFlight, as_analyst, as_manager, post_events, put_flight, with_server }
+
+with scenarios
+
+const c_departs_at = Moment.from_seconds(1_803_891_600) + 84h  // 84 hours into a scene.
+const to_new_york = Route { origin: "LHR", destination: "JFK" }
+
+table Weekly | weeks_after_c: Int {
+  e          | -3
+  a          | -2
+  b          | -1
+  c          | 0
+  d          | 1
+  f          | 2
+}
+
+fn Weekly.departure(self) -> Moment { c_departs_at + 168h * @weeks_after_c }
+
+// The time that's this many hours into one of the flight's days.
+fn Weekly.at(self, day: Int, hour: Int = 12) -> Moment {
+  @departure() - 24h * (day + 1) + 1h * hour
+}
+
+fn departing(departs_at: Moment) -> TestFlight {
+  TestFlight { on_sale_at: "{departs_at - 24h * 30}", departs_at: "{departs_at}" }
+}
+
+fn Weekly.put(self) {
+  expect put_flight(@name, departing(@departure())).status() == 201
+}
+
+fn send(event: Event) { expect post_events([event]).int_at("recorded") == 1 }
+
+fn party(count: Int) -> List<Name> { List.filled_by(count, i => Name("p{i}")) }
+
+fn booking(flight: Weekly, count: Int, day: Int) -> Booking {
+  id = "{flight.name}-{day}"
+  at = flight.at(day)
+  Booking { id, at, booking: id, passengers: party(count), flight: flight.name, fare: "Q" }
+}
+
+fn cancel(booked: Booking, at: Moment) {
+  Booking { booking, passengers, flight, .. } = booked
+  send(:cancellation(Cancellation { id: "cancel-{booking}", at, booking, passengers, flight }))
+}
+
+fn fare_event(flight: Str, fare: Str, at: Moment) -> FareEvent {
+  FareEvent { id: "{flight}-{fare}-at-{at.micros()}", at, flight, fare }
+}
+
+fn with_three_flights(scene: fn()) {
+  with_server(() => {
+    for flight in [Weekly.a, :b, :c] {
+      flight.put()
+      send(:booking(booking(flight, 40, day: 9)))
+    }
+
+    for flight in [Weekly.a, :b] { send(:booking(booking(flight, 60, day: 0))) }
+    scene()
+  })
+}
+
+fn put_group(name: Str, group: Group) {
+  expect as_manager().put("/groups/{name}", json.encode(group)).status() == 201
+}
+
+fn report(flight: Weekly, path: Str) -> Reply { as_analyst().get("/flights/{flight.name}/{path}") }
+
+// These fields of a reply, without quotes or a whole number's decimals.
+fn fields(reply: Reply, paths: [Str]) -> Text {
+  paths.map(path => reply.json_at(path).trim_suffix(".000").replace(`"`, "")).join(" ")
+}
+
+fn pace(flight: Weekly, query: Str = "") -> Text {
+  fields(report(flight, "pace?{query}"), ["status", "usual_net", "compared_with.flights"])
+}
+
+fn peers(flight: Weekly, path: Str) -> Text {
+  fields(report(flight, path), ["compared_with.flights"])
+}
+
+fn forecast_of_c() -> Text { fields(report(:c, "forecast"), ["total.forecast"]) }
+
+// These fields of C's line in a list.
+fn listed(path: Str, names: [Str]) -> Text {
+  page = as_analyst().get(path)
+  expect page.text_at("flights.0.flight") == "c"
+  fields(page, names.map(name => "flights.0.{name}").map(name => name[..]))
+}
+
+test "flights that flew with no bookings sent aren't compared with, even if they have fare events" {
+  with_three_flights(() => {
+    for weeks in 1..=8 {
+      expect put_flight("a-{weeks}", departing(Weekly.a.departure() - 168h * weeks)).status() == 201
+    }
+
+    expect pace(:c) == "on_pace 40 [a,b]"
+    expect forecast_of_c() == "100" and peers(:c, "forecast") == "[a,b]"
+    expect listed("/pace", ["status", "usual_net"]) == "on_pace 40"
+    expect listed("/forecasts", ["total.forecast"]) == "100"
+
+    send(:fare_closed(fare_event("a-1", "Y", Weekly.a.at(5) - 168h)))
+    send(:fare_closed(fare_event("b", "Q", Weekly.b.at(0, hour: 0))))
+    send(:fare_opened(fare_event("b", "Q", Weekly.b.at(0, hour: 6))))
+    expect fields(report(:b, "demand"), ["total.unseen", "compared_with.flights"]) == "15 [a]"
+  })
+}
+
+test "a flight that flew with nobody takes no place in max_flights, until one passenger is added" {
+  with_three_flights(() => {
+    Weekly.e.put()
+    put_group("nearest", Group { routes: [to_new_york], max_flights: 1 })
+    expect pace(:a) == "on_pace 100 [b]"
+    expect pace(:e) == "behind 100 [a]"
+    expect pace(:c, "against=e") == "ahead 0 [e]"
+
+    booked = booking(:e, 1, day: 9)
+    send(:booking(booked))
+    cancel(booked, Weekly.e.at(8))
+    expect pace(:a) == "ahead 0 [e]"
+    kill()
+    start([])
+    expect pace(:a) == "ahead 0 [e]"
+  })
+}
+
+test "an empty flight counts until it departs, and a flight change brings one back" {
+  with_three_flights(() => {
+    for flight in [Weekly.e, :d, :f] { flight.put() }
+    expect peers(:f, "pace") == "[a,b,c,d]"
+
+    send(:flight_change(FlightChange {
+      id: "moved",
+      at: Weekly.a.at(8),
+      booking: "a-9",
+      passengers: party(1),
+      from: "a",
+      to: "e",
+      fare: "Q",
+    }))
+
+    expect pace(:c) == "ahead 26.333 [e,a,b]"
+  })
+}
