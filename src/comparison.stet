@@ -44,6 +44,14 @@ pub fn choose(
     every (_, peer) in result.peers { not peer.called_off }
   }
 
+  // **Never flown empty.** A peer that has departed has had a passenger. One that never did is
+  // likely to have been sent without its bookings.
+  claim if succeeds {
+    every (peer_id, peer) in result.peers {
+      now < peer.schedule.departs_at or state.ledger.has_addition(peer_id)
+    }
+  }
+
   // **Already flown.** A forecast goes only by flights that have departed.
   claim if succeeds and among is :departed {
     every (_, peer) in result.peers { peer.schedule.departs_at <= now }

@@ -302,6 +302,10 @@ pub spec fn Ledger.stored_holds(self, flight_id: Str) -> [Hold] {
   @seats.entries().filter(row => row.0.0 == flight_id).flat_map(((_, seat)) => seat.holds)
 }
 
+pub spec fn Ledger.has_addition(self, flight_id: Str) -> Bool {
+  any key: SeatKey { key.0 == flight_id and @history(key).size > 0 }
+}
+
 spec fn Ledger.history(self, key: SeatKey) -> [Hold] {
   if @seats.row(key) is some(seat) { seat.holds } else { [] }
 }

@@ -80,12 +80,12 @@ fn draw_time(edit rng: Rng, flight: Flight, earliest: Moment) -> Moment? {
   max(earliest, min(at, latest))
 }
 
-// A booking, and then changes and a cancellation for some of its passengers.
-fn draw_journey(edit rng: Rng, airline: Airline, booking: Name) -> List<Event> {
+// A booking, and then changes and a cancellation for some of its passengers, on these flights.
+fn draw_journey(edit rng: Rng, airline: Airline, ids: [Text], booking: Name) -> List<Event> {
   var events = List<Event>(), passengers: List<Name> = ["ann", "bo", "cy", "di"]
   var aboard: (Name, Moment)? = none
   for leg in 0..pick(edit rng, [1, 1, 2, 3]) {
-    to = Name(pick(edit rng, airline.flights.keys()))
+    to = Name(pick(edit rng, ids))
     if aboard?.0 == to { continue }
     flight = airline.flight(to)
     on_sale_at = flight.schedule.on_sale_at
@@ -127,9 +127,11 @@ fn draw_fare_event(edit rng: Rng, airline: Airline, id: Name) -> Event? {
 }
 
 fn send_events(edit airline: Airline, edit rng: Rng, round: Int) {
+  // Of the last two flights, one gets its passengers a round late, and the other never does.
+  ids = airline.flights.keys()
   var events = List<Event>()
   for number in 0..25 {
-    events += draw_journey(edit rng, airline, "B{round}-{number}")
+    events += draw_journey(edit rng, airline, ids.first_items(10 + round), "B{round}-{number}")
     if draw_fare_event(edit rng, airline, "E{round}-{number}") is some(event) { events.push(event) }
   }
 
@@ -345,7 +347,7 @@ test "the reports on a drawn airline agree with a plain model" (seed: u64) {
   set_time_limit(120s)
   with_server(() => {
     var rng = random.new(seed), airline = Airline {}
-    for number in 0..10 {
+    for number in 0..12 {
       send_flight(edit airline, "F{number}", draw_flight(edit rng))
     }
 

@@ -58,6 +58,14 @@ fn Airline.holidays_of(self, flight: Flight) -> List<Text> {
   names.sorted()
 }
 
+fn Airline.anyone_joined(self, id: Str) -> Bool {
+  @events.any(event => match event {
+    :booking(sent) => sent.flight == id
+    :flight_change(sent) => sent.to == id
+    else => false
+  })
+}
+
 pub data Basis { group: Text?, holidays: List<Text>, flights: List<Text> }
 pub Basis is Json { writes_null = true }
 
@@ -84,6 +92,7 @@ pub fn Airline.compare(
   var peers = List<(Moment, Text)>()
   for other_id, other in @flights {
     if other.called_off or (only_departed and now < other.schedule.departs_at) { continue }
+    if other.schedule.departs_at <= now and not @anyone_joined(other_id) { continue }
     is_alike = other_id != id and is_in(other, group) and @holidays_of(other) == holidays
     if is_alike and latest_whole_day(other, now) <= latest_whole_day(flight, now) {
       peers.push((other.schedule.departs_at, other_id))
