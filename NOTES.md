@@ -28,6 +28,8 @@ The spec leaves these open. Each says what the service does until the owner deci
     to come.
 12. A day on which a fare was closed adds nothing for that fare to either side of the flight's strength.
 13. With `against`, a flight is never compared with a third one.
+14. Unless `against` names it, a departed flight that never had a passenger affects no other flight's
+    figures.
 
 ## Other rules
 - If another refusal applies to an event as well as `after_departure`, the other is given. A late

@@ -79,6 +79,13 @@ even on a resend. No flight is compared with a called-off one, and `/pace` and `
 it, so it takes no place in `max_flights` or `limit`. Its own reports still answer, though its
 forecast has nothing to come, and its events are still accepted. Calling it off cancels nobody.
 
+### Flights without bookings
+A flight that has departed and never had a passenger added, by a `booking` or a `flight_change`, is
+likely to have been sent without its bookings. So it isn't chosen for another flight's pace, demand
+or forecast, isn't in `compared_with`, and takes no place in `max_flights`. One addition brings it
+back, even if that's later canceled, but fare events don't. Its own reports still answer, and
+`against` may name it. An empty flight that hasn't departed counts like any other.
+
 ### Events
 Each event has a `type`, an `id` of its own and the time it happened, `at`.
 
@@ -255,8 +262,9 @@ every count, day 0 includes the bookings, cancellations and changes that are dat
   fares to the flight's. A fare's recorded total is all the additions that are stored for it.
 
 **The flights compared, without `against`**
-- They never include the flight itself, a called-off one or one outside the group that's used, and
-  there are at most `max_flights`. The rest of the choice is only tested.
+- They never include the flight itself, a called-off one, one that has departed and never had a
+  passenger, or one outside the group that's used, and there are at most `max_flights`. The rest of
+  the choice is only tested.
 
 **Where the proofs stop.** They trust the store's library, and end before a reply is written as JSON.
 They do cover reading a flight's seats from the store, and finding the flight that `against` names.
@@ -265,7 +273,7 @@ They rely on the check below that no fare is removed.
 **Only tested**
 - Which group and tolerances are used, and which flights are in a group or a holiday.
 - That the flights compared are the nearest with the same holidays, with none missed or chosen twice,
-  and that a called-off one takes no place in `max_flights`.
+  and that one that's left out takes no place in `max_flights`.
 - That a forecast is compared only with departed flights. The search for those is proved to find no
   others, but not that the routes use it.
 - Reading fare events from the store, and giving each fare the other flights' sales and closures in

@@ -47,9 +47,7 @@ pub fn choose(
   // **Never flown empty.** A peer that has departed has had a passenger. One that never did is
   // likely to have been sent without its bookings.
   claim if succeeds {
-    every (peer_id, peer) in result.peers {
-      now < peer.schedule.departs_at or state.ledger.has_addition(peer_id)
-    }
+    every (peer_id, peer) in result.peers { not flew_empty(state, peer_id, peer, now) }
   }
 
   // **Already flown.** A forecast goes only by flights that have departed.
@@ -61,7 +59,7 @@ pub fn choose(
   (group_name, group) = group_for(state, flight, wanted_group, calendar)
   latest = among.latest_departure(flight, now)
   times = times_to_search(state, group, calendar, latest)
-  peers = nearest(state, flight, group, times, (other_id, other) => {
+  peers = nearest(state, flight, group, times, now, (other_id, other) => {
     other_id != id
       and not other.called_off
       and other.schedule.departs_at <= latest
@@ -179,16 +177,19 @@ fn times_to_search(state: State, group: Group, calendar: Calendar, latest: Momen
 }
 
 // Of the flights that are alike and depart at these times, returns those that are nearest to this
-// one, in order of departure.
+// one, in order of departure. It skips any that departed without ever having a passenger.
 fn nearest(
   state: State,
   flight: Flight,
   group: Group,
   times: [Span],
+  now: Moment,
   is_alike: fn(Text, Flight) -> Bool,
 ) -> List<(Text, Flight)> {
   claim result.size <= group.max_flights
-  claim every (id, other) in result { is_alike(id, other) }
+  claim every (id, other) in result {
+    is_alike(id, other) and not flew_empty(state, id, other, now)
+  }
 
   // Widen the search on all the routes together, so that one with few peers isn't read to its end.
   // A flight just at the later edge can be left out, since it loses a tie with an earlier one.
@@ -196,14 +197,19 @@ fn nearest(
   var found = List<(Text, Flight)>(), reach = 0s
   while found.size < group.max_flights
       and times.any(span => span.from < departs_at - reach or departs_at + reach < span.until) {
-    invariant every (found_id, peer) in found { is_alike(found_id, peer) }
+    invariant every (found_id, peer) in found {
+      is_alike(found_id, peer) and not flew_empty(state, found_id, peer, now)
+    }
 
     wider = max(reach * 2, 24h)
     earlier = Span { from: departs_at - wider, until: departs_at - reach }
     later = Span { from: departs_at + reach, until: departs_at + wider }
     for span in overlap(times, [earlier, later]) {
       for (id, other) in take state.ledger.departures(group, span) {
-        if is_alike(id, other) { found.push((id, other)) }
+        if not is_alike(id, other) { continue }
+        if now < other.schedule.departs_at or state.ledger.has_had_passenger(id) {
+          found.push((id, other))
+        }
       }
     }
 
@@ -220,4 +226,8 @@ fn nearest(
   found.truncate(group.max_flights)
   found.sort_by(((id, other)) => (other.schedule.departs_at, id[..]))
   found
+}
+
+spec fn flew_empty(state: State, id: Str, flight: Flight, now: Moment) -> Bool {
+  flight.schedule.departs_at <= now and not state.ledger.has_addition(id)
 }

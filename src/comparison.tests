@@ -2,6 +2,7 @@ import random { Rng }
 import tasks
 import time
 import ./api/model { Airline }
+import ./event { Booking, Event }
 import ./flight { Route }
 import ./group { Period, Periods }
 import ./samples { departure }
@@ -10,12 +11,23 @@ const to_boston = Route { origin: "LHR", destination: "BOS" }
 
 fn flight_on(day: Int) -> Flight { samples.flight(departure + 24h * day) }
 
+fn lone_booking(id: Str, flight: Flight) -> Event {
+  at = flight.schedule.on_sale_at
+  :booking(Booking { id, at, booking: "PNR", passengers: ["ann"], flight: id, fare: "Q" })
+}
+
+// Adds a flight with a passenger, without which it would be nobody's peer once it has departed.
+fn State.add_booked(edit self, id: Str, flight: Flight) {
+  @ledger.put_flight(id, flight)
+  expect @ledger.record(lone_booking(id, flight), now: flight.schedule.departs_at)
+}
+
 // Daily flights to New York and Boston. The ids run from JFK-21 to JFK21, and JFK0 is the sample.
 fn timetable() -> State {
   var state = State {}
   for day in -21..=21 {
-    state.ledger.put_flight("JFK{day}", flight_on(day))
-    state.ledger.put_flight("BOS{day}", Flight { ..flight_on(day), route: to_boston })
+    state.add_booked("JFK{day}", flight_on(day))
+    state.add_booked("BOS{day}", Flight { ..flight_on(day), route: to_boston })
   }
 
   state
@@ -54,6 +66,14 @@ test "a forecast's peers have departed, and the others take no place in max_flig
   expect peers(state, now: departure - 100h, among: :departed) == "JFK-6 JFK-5"
 }
 
+test "a flight that never had a passenger is a peer until the instant that it departs" {
+  var state = State {}
+  state.ledger.put_flight("JFK-7", flight_on(-7))
+  state.add_booked("JFK-70", flight_on(-70))
+  expect peers(state, now: departure - 168h - 1us) == "JFK-70 JFK-7"
+  expect peers(state, now: departure - 168h) == "JFK-70"
+}
+
 test "the first group that has the flight gives its nearest flights, unless another is asked for" {
   var state = timetable()
   state.groups.put("boston", Group { routes: [to_boston] })
@@ -81,7 +101,7 @@ test "holiday flights are compared only with flights of the same holidays" {
 
 test "of peers that are equally near, the earlier is chosen, and then the first by id" {
   var state = timetable()
-  for id in ["extra1", "extra2"] { state.ledger.put_flight(id, flight_on(-1)) }
+  for id in ["extra1", "extra2"] { state.add_booked(id, flight_on(-1)) }
   state.groups.put("pair", Group { routes: [flight_on(0).route], max_flights: 2 })
   expect peers(state) == "JFK-1 extra1"
 }
@@ -93,7 +113,7 @@ fn long_timetable() -> State {
     if weekday_of(flight_on(day)) is :sat { continue }
     for hour in [9, 12, 18] {
       flight = samples.flight(departure + 24h * day + 1h * (hour - 12))
-      state.ledger.put_flight("JFK{day}-{hour}", flight)
+      state.add_booked("JFK{day}-{hour}", flight)
     }
   }
 
@@ -169,9 +189,16 @@ fn draw_group(edit rng: Rng, flight: Flight) -> Group {
 test "whatever dates and hours are alike, the search is right and skips the others" (seed: u64) {
   set_time_limit(120s)
   var rng = random.new(seed), state = long_timetable()
-  for number in 0..30 { state.ledger.put_flight("F{number}", draw_flight(edit rng)) }
+  for number in 0..30 { state.add_booked("F{number}", draw_flight(edit rng)) }
+  for number in 0..10 {
+    state.ledger.put_flight("empty{number}", draw_flight(edit rng))
+  }
 
-  var airline = Airline { flights: state.ledger.flights.all().to_map() }
+  var airline = Airline {
+    flights: state.ledger.flights.all().to_map(),
+    events: state.ledger.events.all().values(),
+  }
+
   for number in 0..10 {
     id = "F{number}"
     flight = airline.flight(id)

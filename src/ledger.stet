@@ -127,6 +127,17 @@ pub fn Ledger.holds_on(self, flight_id: Str) -> List<Hold> {
   holds
 }
 
+// Whether anyone was ever added to the flight, even if they've since left it.
+pub fn Ledger.has_had_passenger(self, flight_id: Str) -> Bool {
+  claim result == @has_addition(flight_id)
+
+  for row in @seats.all().under(flight_id) {
+    if not row.value().holds.is_empty() { return true }
+  }
+
+  false
+}
+
 pub fn Ledger.closures(
   self,
   flight_id: Str,

@@ -53,6 +53,19 @@ fn book(flight: Weekly, count: Int, day: Int, hour: Int = 12, fare: Str = "Q") {
   send(:booking(booking(flight, count, flight.at(day, hour), fare)))
 }
 
+// The flight then flies with nobody, but is still compared with.
+fn book_and_cancel(flight: Weekly) {
+  booked = booking(flight, 1, flight.at(9), fare: "Y")
+  send(:booking(booked))
+  send(:cancellation(Cancellation {
+    id: "cancel-{booked.id}",
+    at: flight.at(8),
+    booking: booked.booking,
+    passengers: booked.passengers,
+    flight: flight.name,
+  }))
+}
+
 // Moves all of a booking's passengers to Q on another flight.
 fn change(booked: Booking, to: Weekly, at: Moment) -> Event {
   :flight_change(FlightChange {
@@ -92,6 +105,7 @@ fn expect_c(peers: List<Text>, unseen_demand: Str, usual_net: Str, status: Str) 
 test "a flight is nobody's peer while it's called off, and takes no place in max_flights" {
   with_flown_flights(() => {
     book(:a, 10, day: 5)
+    book_and_cancel(:b)
     book(:c, 10, day: 9, fare: "Y")
     close_on_day_5(:c)
     expect_c(["a", "b"], unseen_demand: "5.000", usual_net: "5.000", status: "ahead")
@@ -114,6 +128,7 @@ test "a flight is nobody's peer while it's called off, and takes no place in max
 
 test "a called-off flight leaves /pace, but keeps its reports and passengers, and takes events" {
   with_flown_flights(() => {
+    for flight in [Weekly.a, :b, :c] { book_and_cancel(flight) }
     for flight in [Weekly.d, :e] { expect flight.put().status() == 201 }
     booked = booking(:d, 1, scene_start - 2h)
     send(:booking(booked))

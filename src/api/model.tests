@@ -58,12 +58,15 @@ fn Airline.holidays_of(self, flight: Flight) -> List<Text> {
   names.sorted()
 }
 
-fn Airline.anyone_joined(self, id: Str) -> Bool {
-  @events.any(event => match event {
-    :booking(sent) => sent.flight == id
-    :flight_change(sent) => sent.to == id
-    else => false
-  })
+// The flights that anyone has ever joined.
+fn Airline.joined(self) -> Set<Text> {
+  var ids = Set<Text>()
+  for event in @events {
+    if event is :booking(sent) { ids.add(sent.flight) }
+    if event is :flight_change(sent) { ids.add(sent.to) }
+  }
+
+  ids
 }
 
 pub data Basis { group: Text?, holidays: List<Text>, flights: List<Text> }
@@ -89,10 +92,11 @@ pub fn Airline.compare(
 
   weekdays: List<Weekday> = if holidays == [] { [weekday(flight)] } else { [] }
   group = chosen?.value else Group { routes: [flight.route], weekdays }
+  joined = @joined()
   var peers = List<(Moment, Text)>()
   for other_id, other in @flights {
     if other.called_off or (only_departed and now < other.schedule.departs_at) { continue }
-    if other.schedule.departs_at <= now and not @anyone_joined(other_id) { continue }
+    if other.schedule.departs_at <= now and not joined.has(other_id) { continue }
     is_alike = other_id != id and is_in(other, group) and @holidays_of(other) == holidays
     if is_alike and latest_whole_day(other, now) <= latest_whole_day(flight, now) {
       peers.push((other.schedule.departs_at, other_id))

@@ -145,6 +145,7 @@ test "days on which no peer sold the fare are reported as unfilled" {
     expect put_flight("feb12", TestFlight { departs_at: "2027-02-12T12:00:00Z", fares: ["Y"] })
         .status()
       == 201
+    sell("feb12", "Y", "02-02T08", 1)
     close_fare("mar05", "Q", "02-20T12")
     close_fare("feb26", "Q", "01-01T00")
     close_fare("feb19", "Q", "02-12T12")  // This leaves no peer open on days 6 and 5.
