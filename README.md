@@ -265,6 +265,8 @@ every count, day 0 includes the bookings, cancellations and changes that are dat
 - They never include the flight itself, a called-off one, one that has departed and never had a
   passenger, or one outside the group that's used, and there are at most `max_flights`. The rest of
   the choice is only tested.
+- The search uses a list in memory of the flights that have had a passenger. No route leaves one off
+  it, or leaves it out of date. Filling it at each start is only tested.
 
 **Where the proofs stop.** They trust the store's library, and end before a reply is written as JSON.
 They do cover reading a flight's seats from the store, and finding the flight that `against` names.
@@ -282,10 +284,11 @@ They rely on the check below that no fare is removed.
 - Reading requests, which reports are refused, and which reason a refused event is given.
 - That a batch is saved whole through crashes and races.
 - Who may call each route, and that a token in two lists stops the start.
-- Speed. Choosing flights doesn't read a route's whole history. [A script](test/largest.py) checks that
-  a full page of forecasts on one route answers within 10 seconds, with 200 flights to compare, 52
-  fares and 730 days. A page takes longer if its flights differ in their fares or in the flights that
-  they're compared with, and then more so the more events those have.
+- Speed. Choosing flights doesn't read a route's whole history, even one that has no bookings.
+  [A script](test/largest.py) checks that a full page of forecasts on one route answers within 10
+  seconds, with 200 flights to compare, 52 fares and 730 days. A page takes longer if its flights
+  differ in their fares or in the flights that they're compared with, and then more so the more
+  events those have.
 
 To test the reports, [one test](src/api/drawn.tests) draws flights, groups, holidays and dated events,
 and compares each report with [a plain model](src/api/model.tests).

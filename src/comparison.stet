@@ -205,8 +205,10 @@ fn nearest(
     earlier = Span { from: departs_at - wider, until: departs_at - reach }
     later = Span { from: departs_at + reach, until: departs_at + wider }
     for span in overlap(times, [earlier, later]) {
-      for (id, other) in take state.ledger.departures(group, span) {
+      for (id, other) in take state.ledger.departures(group, span, now) {
         if not is_alike(id, other) { continue }
+
+        // The timetable lists no others, but the seats have the last word.
         if now < other.schedule.departs_at or state.ledger.has_had_passenger(id) {
           found.push((id, other))
         }

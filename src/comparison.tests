@@ -141,6 +141,17 @@ test "a peer is found beyond years of called-off flights, without reading them" 
   expect tasks.isolated(limits: search_limits, () => peers(state)) == "JFK-3640-12"
 }
 
+test "a peer is found beyond years of flights that were sent without bookings, without reading them" {
+  var state = State {}
+  for (id, flight) in long_timetable().ledger.flights.all().to_list() {
+    state.ledger.put_flight(id, flight)
+  }
+
+  state.add_booked("first", flight_on(-3700))
+  state.groups.put("daily", Group { routes: [flight_on(0).route] })
+  expect tasks.isolated(limits: search_limits, () => peers(state)) == "first"
+}
+
 fn pick<T: Copy>(edit rng: Rng, choices: [T]) -> T {
   rng.choice(choices) else panic("there's a choice")
 }

@@ -55,6 +55,10 @@ pub type Ledger {
   // Whether a fare was open from a moment on, by flight, fare and moment.
   pub readonly fare_changes: store.Table<(Text, Text, Moment), Bool, store.OnDisk> = store.Table(),
   pub readonly events: store.Table<Text, Event, store.OnDisk> = store.Table(),
+  // A copy of each flight that has had a passenger, so that a search for peers needn't read a
+  // timetable that goes back further than the bookings. Each start fills it again from the seats.
+  pub readonly booked_flights: store.Table<Text, Flight, store.Unsaved, FlightIndexes> =
+    store.Table(),
 }
 
 pub Ledger is store.Tables { may edit }
@@ -66,15 +70,27 @@ pub fn Ledger.first_departure(self) -> Moment? {
 }
 
 // The flights that depart during a span, and have one of a group's routes, weekdays and hours. None
-// of them is called off.
-pub fn Ledger.departures(self, group: Group, span: Span) -> List<(Text, Flight)> {
+// of them is called off, or has departed without ever having a passenger.
+pub fn Ledger.departures(self, group: Group, span: Span, now: Moment) -> List<(Text, Flight)> {
+  split = now + 1us
+  departures_in(@booked_flights, group, Span { from: span.from, until: min(span.until, split) })
+    + departures_in(@flights, group, Span { from: max(span.from, split), until: span.until })
+}
+
+fn departures_in(
+  flights: store.Table<Text, Flight, any store.Place<Flight>, FlightIndexes>,
+  group: Group,
+  span: Span,
+) -> List<(Text, Flight)> {
+  if span.until <= span.from { return [] }
+
   weekdays = once_each_or_whichever(group.weekdays.map(weekday => Int(weekday)))
   hours = once_each_or_whichever(group.hours.map(hour => Int(hour)))
   var found = List<(Text, Flight)>()
   for route in group.routes {
     for weekday in weekdays {
       for hour in hours {
-        found += @flights
+        found += flights
           .all_by(it => it.timetable)
           .from((route.origin, route.destination, weekday, hour, span.from))
           .before((route.origin, route.destination, weekday, hour, span.until))
@@ -151,11 +167,12 @@ pub fn Ledger.closures(
 }
 
 pub fn Ledger.put_flight(edit self, id: Str, flight: Flight) {
-  claim identical(self, Ledger { ..old self, flights: @flights })
+  claim identical(self, Ledger { ..old self, flights: @flights, booked_flights: @booked_flights })
   claim if succeeds {
     @flights.row(id) == some(flight) and @flights.differs_only_at(old @flights, id)
   }
 
+  claim if succeeds and (old self).has_fresh_copies() { @has_fresh_copies() }
   claim succeeds == every key: SeatKey {
     if key.0 == id {
       every hold in @history(key) { flight.schedule.on_sale_at <= hold.added.at }
@@ -167,6 +184,12 @@ pub fn Ledger.put_flight(edit self, id: Str, flight: Flight) {
   }
 
   @flights.put(id, flight)
+  if @booked_flights.has(id) { @booked_flights.put(id, flight) }
+}
+
+// Puts a flight back in `booked_flights` after a start, if it belongs there.
+pub fn Ledger.list_if_booked(edit self, id: Str) {
+  if @has_had_passenger(id) and @flights.get(id) is some(flight) { @booked_flights.put(id, flight) }
 }
 
 // Returns false if the event had been recorded already.
@@ -189,6 +212,7 @@ pub fn Ledger.record(edit self, event: Event, now: Moment) -> Bool {
   }
 
   claim identical(@flights, old @flights)
+  claim if succeeds and (old self).has_fresh_copies() { @has_fresh_copies() }
   claim every id: Text { id == event.id() or @events.row(id) == (old @events).row(id) }
 
   // **Never turned away.** A new event is accepted just when it fits what's recorded.
@@ -217,6 +241,7 @@ pub fn Ledger.record(edit self, event: Event, now: Moment) -> Bool {
 
 fn Ledger.move(edit self, change: FlightChange) {
   claim succeeds == (old self).can_move(change)
+  claim if succeeds and (old self).has_fresh_copies() { @has_fresh_copies() }
   claim if succeeds { is_moved_once(old self, self, change) }
 
   if change.from == change.to { fail Refusal.same_flight }
@@ -235,6 +260,7 @@ fn Ledger.add(
   movement: Movement,
 ) {
   claim succeeds == (old self).can_add(flight_id, booking, passengers, fare, movement.at)
+  claim if succeeds and (old self).has_fresh_copies() { @has_fresh_copies() }
   claim if succeeds {
     are_added(old self, self, flight_id, booking, passengers, fare, movement)
   }
@@ -242,7 +268,11 @@ fn Ledger.add(
   flight = @flight_with_fare(flight_id, fare)
   if movement.at < flight.schedule.on_sale_at { fail Refusal.before_sales_open }
 
+  if not @booked_flights.has(flight_id) { @booked_flights.put(flight_id, flight) }
+
   for passenger in passengers {
+    invariant if (old self).has_fresh_copies() { @has_fresh_copies() }
+
     key: SeatKey = (flight_id, booking, passenger)
     var seat = @seats.get(key) else Seat()
     seat.add(fare, movement)
@@ -292,6 +322,16 @@ pub spec fn Ledger.is_valid(self) -> Bool {
   every key: SeatKey {
     every hold in @history(key) { @sells(key.0, hold.fare, hold.added.at) }
   }
+}
+
+// `booked_flights` has every flight that has had a passenger, and no copy in it is out of date.
+pub spec fn Ledger.has_fresh_copies(self) -> Bool {
+  (every key: SeatKey {
+    @history(key).size == 0 or @booked_flights.row(key.0) is not none
+  })
+    and every id: Text {
+      @booked_flights.row(id) is none or @booked_flights.row(id) == @flights.row(id)
+    }
 }
 
 pub proof fn new_ledger_is_valid() { claim Ledger().is_valid() }

@@ -1,4 +1,5 @@
 // The stored data, and the rules that every change to it has to keep.
+import server/rules
 import server/saved_state { Tx }
 import server/store
 import ./access
@@ -19,10 +20,26 @@ pub State is store.Tables
 
 pub const database = saved_state.Database<State>.new()
 
+// `booked_flights` isn't saved, so this has to run at each start. It goes in batches, since one
+// large change would take several times the memory.
+pub fn list_booked_flights() {
+  ids = database.state().ledger.flights.all().keys()
+  for batch in ids.chunks(1000) {
+    database.change(rules.no_caller(), (state, tx) => {
+      tx.allow_when_full()
+      for id in batch { state.ledger.list_if_booked(id) }
+    })
+  }
+}
+
 pub State is saved_state.Stored {
   fn rules(before: State, after: State, edit tx: Tx) {
     // A new table won't compile until it's listed here.
-    State { ledger: Ledger { flights, seats, fare_changes, events }, groups, holidays } = after
+    State {
+      ledger: Ledger { flights, seats, fare_changes, events, booked_flights: _ },
+      groups,
+      holidays,
+    } = after
 
     by_feed = tx.role == access.feed_role
     only_feed = flights.all_changes(before.ledger.flights, (_, _, _) => by_feed)
@@ -46,6 +63,7 @@ pub State is saved_state.Stored {
     if not tx.skips_proof {
       proved require after.ledger.keeps_history(before.ledger)
       proved require if before.ledger.is_valid() and fares_stay { after.ledger.is_valid() }
+      proved require if before.ledger.has_fresh_copies() { after.ledger.has_fresh_copies() }
     }
 
     by_manager = tx.role == access.manager_role

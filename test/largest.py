@@ -53,7 +53,12 @@ def add_flight(days_from_now, fares=FARES):
 
 
 def load():
-    """Every flight sells alike, except that all of D0's fares are closed and it sells nothing."""
+    """Every flight sells alike, except that all of D0's fares are closed and it sells nothing.
+
+    The timetable also goes back 1,500 days further than the bookings.
+    """
+    for day in range(-FLOWN - 1500, -FLOWN):
+        add_flight(day)
     events = [event for day in range(-FLOWN, UPCOMING) for event in add_flight(day) if day != 0]
     events += [
         {"type": "fare_closed", "id": fare, "at": (NOW - 800 * DAY).isoformat(), "flight": "D0", "fare": fare}

@@ -1,6 +1,6 @@
 // The owner's cases of reports that could mislead without warning.
 import json
-import server/scenarios { Reply, kill, start }
+import server/scenarios { Reply, kill, set_disk_fault, start }
 import /src/event { Booking, Cancellation, Event, FareEvent, FlightChange }
 import /src/flight { Name, Route }
 import /src/group { Group }
@@ -124,9 +124,25 @@ test "a flight that flew with nobody takes no place in max_flights, until one pa
     send(:booking(booked))
     cancel(booked, Weekly.e.at(8))
     expect pace(:a) == "ahead 0 [e]"
+  })
+}
+
+test "a peer is compared with as it was last saved" {
+  with_three_flights(() => {
+    called_off = TestFlight { ..departing(Weekly.b.departure()), called_off: true }
+    set_disk_fault(:full)
+    expect put_flight("b", called_off).status() == 507
+    expect peers(:c, "pace") == "[a,b]"
+  })
+}
+
+test "after a restart, even on a full disk, just the same flights are left out" {
+  with_three_flights(() => {
+    Weekly.e.put()
     kill()
+    set_disk_fault(each(:ok, :full))
     start([])
-    expect pace(:a) == "ahead 0 [e]"
+    expect pace(:c) == "on_pace 40 [a,b]"
   })
 }
 
