@@ -1,9 +1,10 @@
 // The owner's cases of reports that could mislead without warning.
 import json
+import time
 import server/scenarios { Reply, kill, set_disk_fault, start }
 import /src/event { Booking, Cancellation, Event, FareEvent, FlightChange }
 import /src/flight { Name, Route }
-import /src/group { Group }
+import /src/group { Group, Holiday, Period }
 import /src/main { TestFlight, as_analyst, as_manager, post_events, put_flight, with_server }
 
 with scenarios
@@ -162,5 +163,18 @@ test "an empty flight counts until it departs, and a flight change brings one ba
     }))
 
     expect pace(:c) == "ahead 26.333 [e,a,b]"
+  })
+}
+
+test "the list of forecasts says when one had nothing to go by" {
+  with_three_flights(() => {
+    expect listed("/forecasts", ["total.forecast", "unfilled_days"]) == "100 0"
+
+    date = time.date(c_departs_at)
+    fair = Holiday { periods: [Period { first: date, last: date }] }
+    expect as_manager().put("/holidays/fair", json.encode(fair)).status() == 201
+    expect listed("/forecasts", ["total.forecast", "unfilled_days"]) == "40 8"
+    expect fields(report(:c, "forecast"), ["fares.0.unfilled_days", "fares.1.unfilled_days"])
+      == "4 4"
   })
 }
