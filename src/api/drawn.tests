@@ -307,7 +307,14 @@ fn check_pace_pages(airline: Airline, group: Text?, status: Str) {
   expect listed == expected.sorted_by(line => (line.departs_at, line.flight[..]))
 }
 
-data ForecastLine { flight: Text, departs_at: Moment, strength: Amount, total: Figures }
+data ForecastLine {
+  flight: Text,
+  departs_at: Moment,
+  strength: Amount,
+  total: Figures,
+  unfilled_days: Int,
+}
+
 data ForecastPage is json.Json { flights: List<ForecastLine>, next: Text? }
 
 fn check_forecast_pages(airline: Airline, group: Text?, limit: Int) {
@@ -320,8 +327,15 @@ fn check_forecast_pages(airline: Airline, group: Text?, limit: Int) {
     flights = paces.flights.filter_map(line => {
       chosen = airline.compare(line.flight, group, now, only_departed: true)
         else panic("it's in the group")
-      Forecast { strength, total, .. } = try steady_forecast(airline, line.flight, chosen, now)
-      ForecastLine { flight: line.flight, departs_at: line.departs_at, strength, total }
+      Forecast { strength, total, fares } = try steady_forecast(airline, line.flight, chosen, now)
+      unfilled_days = fares.sum(fare => fare.unfilled_days)
+      ForecastLine {
+        flight: line.flight,
+        departs_at: line.departs_at,
+        strength,
+        total,
+        unfilled_days,
+      }
     })
 
     if flights.size < paces.flights.size { continue }
