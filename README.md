@@ -46,7 +46,7 @@ Managers can also call the analysts' routes. An error is `{"error": code, "messa
 | Analyst | `GET /pace?status=&group=&limit=&from=` | The pace of the flights on sale, by departure |
 | Analyst | `GET /flights/:id/forecast?group=` | The flight's strength, and each fare's recorded, unseen, to-come and forecast demand |
 | Analyst | `GET /flights/:id/forecast/:fare?group=` | The same for one fare, on every day from the first day of sale to day 0 |
-| Analyst | `GET /forecasts?group=&limit=&from=` | The strength and total forecast of the flights on sale, by departure |
+| Analyst | `GET /forecasts?group=&limit=&from=` | The strength, total forecast and `unfilled_days` of the flights on sale, by departure |
 | Analyst | `GET /groups`, `GET /holidays` | What managers have defined |
 | Manager | `PUT` or `DELETE /groups/:id` and `/holidays/:id` | Defines or removes one |
 | Anyone | `GET /healthz` | Whether the service is ready |
@@ -197,7 +197,8 @@ Apart from the scaling, what limits an estimate limits a forecast too. Also:
 - `usual` comes from flights that stayed open, which tend to be the weaker ones, and may come from
   just one. Raise `min_flights` to ask for more.
 - A forecast with `unfilled_days` is likely to be low. That's so for a flight that went on sale
-  earlier than its peers, or a fare that they all closed. `/forecasts` doesn't show that count.
+  earlier than its peers, or a fare that they all closed. `/forecasts` sums that count over a
+  flight's fares, so a day that two fares lack counts twice.
 - Demand is taken to be even through a day. Today's sales are recorded at once, but only move
   strength when the day is over.
 - It's one figure, with no range around it.

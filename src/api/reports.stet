@@ -367,7 +367,15 @@ fn show_fare_forecast(
 }
 
 data ForecastQuery is http.Query { group: Name?, from: Text = "", limit: PageSize = 20 }
-data ForecastLine { flight: Text, departs_at: Moment, strength: Strength, total: Figures }
+
+data ForecastLine {
+  flight: Text,
+  departs_at: Moment,
+  strength: Strength,
+  total: Figures,
+  unfilled_days: Int,
+}
+
 data ForecastPage { flights: List<ForecastLine>, next: Text? }
 ForecastPage is Json { writes_null = true }
 
@@ -391,6 +399,7 @@ fn list_forecasts(_: Analyst, request: Request, query: ForecastQuery) -> Forecas
         departs_at: flight.schedule.departs_at,
         strength: built.strength,
         total: built.total,
+        unfilled_days: built.fares.sum(part => part.unfilled_days),
       })
     }
 
