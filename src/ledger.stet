@@ -348,6 +348,15 @@ pub spec fn Ledger.keeps_history(self, earlier: Ledger) -> Bool {
   }
 }
 
+// No addition that an earlier ledger had has become one that's over 48 hours after departure.
+pub spec fn Ledger.keeps_additions_in_time(self, earlier: Ledger) -> Bool {
+  every key: SeatKey {
+    every hold in earlier.history(key) {
+      if earlier.is_in_time(key.0, hold.added.at) { @is_in_time(key.0, hold.added.at) }
+    }
+  }
+}
+
 pub spec fn Ledger.stored_holds(self, flight_id: Str) -> [Hold] {
   opaque
   @seats.entries().filter(row => row.0.0 == flight_id).flat_map(((_, seat)) => seat.holds)

@@ -62,6 +62,7 @@ pub State is saved_state.Stored {
     // These are proved for every route, and never run.
     if not tx.skips_proof {
       proved require after.ledger.keeps_history(before.ledger)
+      proved require after.ledger.keeps_additions_in_time(before.ledger)
       proved require if before.ledger.is_valid() and fares_stay { after.ledger.is_valid() }
       proved require if before.ledger.has_fresh_copies() { after.ledger.has_fresh_copies() }
     }
