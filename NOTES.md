@@ -30,6 +30,7 @@ The spec leaves these open. Each says what the service does until the owner deci
 13. With `against`, a flight is never compared with a third one.
 14. Unless `against` names it, a departed flight that never had a passenger affects no other flight's
     figures.
+15. No resend turns an addition into one that's more than 48 hours after departure.
 
 ## Other rules
 - If another refusal applies to an event as well as `after_departure`, the other is given. A late

@@ -73,6 +73,12 @@ Its route, date, holidays and groups don't matter. For the two flights above:
   listed in `compared_with`.
 - An unknown `against` gets 404. One that's malformed, empty or the flight itself gets 400.
 
+### Resending a flight
+A resend that moves the departure earlier gets 409 `after_departure`, and changes nothing, if any of
+the flight's additions is dated more than 48 hours after the new departure, even one that's since
+been canceled. Any other refusal comes first. A resend that keeps or delays the departure isn't
+refused for this, even if such additions are already stored.
+
 ### Called-off flights
 The feed calls a flight off by sending it with `"called_off": true`. That's false when it's left out,
 even on a resend. No flight is compared with a called-off one, and `/pace` and `/forecasts` don't list
@@ -222,6 +228,9 @@ every count, day 0 includes the bookings, cancellations and changes that are dat
 - A passenger of a booking never holds two seats on one flight at once.
 - No route edits or removes an event, an addition or a cancellation. None can save a booking in a
   fare that its flight lacks, or leave one from before the flight went on sale.
+- No route turns a stored addition into one that's more than 48 hours after departure.
+- A well-formed resend of a flight is accepted just when it keeps every fare, starts its sales no
+  later than its first addition and, if it departs earlier, leaves no addition over 48 hours after.
 
 **Curves**
 - A curve has each day once, in order, from the first day of sale to today, or to day 0 once the

@@ -173,14 +173,20 @@ pub fn Ledger.put_flight(edit self, id: Str, flight: Flight) {
   }
 
   claim if succeeds and (old self).has_fresh_copies() { @has_fresh_copies() }
-  claim succeeds == every key: SeatKey {
-    if key.0 == id {
-      every hold in @history(key) { flight.schedule.on_sale_at <= hold.added.at }
-    }
-  }
+  claim succeeds == (old self).can_put(id, flight)
 
-  if @holds_on(id).any(hold => hold.added.at < flight.schedule.on_sale_at) {
-    fail Refusal.before_sales_open
+  Schedule { on_sale_at, departs_at } = flight.schedule
+  holds = @holds_on(id)
+  if holds.any(hold => hold.added.at < on_sale_at) { fail Refusal.before_sales_open }
+
+  if @flights.get(id) is some(stored) {
+    if not stored.fares.all(fare => flight.has_fare(fare)) { fail Refusal.fare_removed }
+
+    // A flight that's already stored too early can still be called off, or put back.
+    is_earlier = departs_at < stored.schedule.departs_at
+    if is_earlier and holds.any(hold => hold.added.at > departs_at + max_lateness) {
+      fail Refusal.departs_too_early
+    }
   }
 
   @flights.put(id, flight)
@@ -472,10 +478,27 @@ spec fn Ledger.sells(self, flight_id: Str, fare: Str, at: Moment) -> Bool {
     and flight.schedule.on_sale_at <= at
 }
 
-// This is only asked of a new event. A stored one may be later, as when its flight has been
-// retimed.
+// Older data may have additions that aren't in time, so this is no part of `is_valid`.
 spec fn Ledger.is_in_time(self, flight_id: Str, at: Moment) -> Bool {
   @flights.row(flight_id) is some(flight) and at <= flight.schedule.departs_at + 48h
+}
+
+spec fn Ledger.can_put(self, id: Str, flight: Flight) -> Bool {
+  Schedule { on_sale_at, departs_at } = flight.schedule
+  is_earlier = @flights.row(id) is some(stored) and departs_at < stored.schedule.departs_at
+  keeps_fares = if @flights.row(id) is some(stored) {
+    every fare in stored.fares { flight.fares.has(fare) }
+  } else {
+    true
+  }
+
+  keeps_fares and every key: SeatKey {
+    if key.0 == id {
+      every hold in @history(key) {
+        on_sale_at <= hold.added.at and (not is_earlier or hold.added.at <= departs_at + 48h)
+      }
+    }
+  }
 }
 
 spec fn Ledger.can_add(

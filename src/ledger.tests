@@ -1,3 +1,4 @@
+import ./curve
 import ./event { Booking, Cancellation }
 import ./samples { booking, change, departure }
 
@@ -72,6 +73,43 @@ test "sales can't be moved to after a booking" {
   var ledger = booked()
   ledger.put_flight("A", samples.flight(departure + 120h))
   expect ledger.put_flight("A", samples.flight(departure + 121h)) fails :before_sales_open
+}
+
+// Flight A as first sent, but departing this much earlier.
+fn earlier_by(time: Duration) -> Flight {
+  var flight = samples.flight()
+  flight.schedule.departs_at -= time
+  flight
+}
+
+// Older data may be like this. Its booking is dated 100 hours after its flight departs.
+fn stored_too_early() -> Ledger {
+  var ledger = booked()
+  ledger.flights.put("A", earlier_by(220h))
+  ledger
+}
+
+test "a stored booking that's long after departure still counts, and is still a duplicate" {
+  var ledger = stored_too_early()
+  expect not ledger.send(:booking(booking()))
+  days = curve.build(ledger.holds_on("A"), earlier_by(220h).schedule, departure)
+  expect days.last() is some(day) and day.days_before == 0 and day.on_day.net == 2
+}
+
+test "a flight that's stored too early can be called off or put back, but not brought forward" {
+  var ledger = stored_too_early()
+  expect ledger.put_flight("A", earlier_by(220h + 1s)) fails :departs_too_early
+  ledger.put_flight("A", Flight { ..earlier_by(220h), called_off: true })
+  ledger.put_flight("A", earlier_by(219h))
+  ledger.put_flight("A", samples.flight())
+}
+
+test "a passenger who changed onto a flight limits how far it can be brought forward" {
+  var ledger = booked()
+  expect ledger.send(:flight_change(change()))
+  expect ledger.put_flight("B", earlier_by(144h + 1us)) fails :departs_too_early
+  ledger.put_flight("B", earlier_by(144h))
+  ledger.put_flight("A", earlier_by(168h))
 }
 
 test "a fare's changes may arrive in any order, and of two at one instant the later sent stands" {

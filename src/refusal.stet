@@ -12,6 +12,14 @@ pub table Refusal   | message: Literal {
   out_of_order      | "it's older than a passenger's last event on that flight"
   same_flight       | "a flight change has to lead to another flight"
   id_reused         | "a different event already has this id"
+  fare_removed      | "a fare can't be removed"
+  departs_too_early | "a passenger was added more than 48 hours after the new departure"
 }
 
-pub fn Refusal.error(self) -> error.Error { error.conflict("{@message}", code: "{self}") }
+pub fn Refusal.error(self) -> error.Error {
+  match self {
+    :fare_removed => error.conflict("{@message}", code: "conflict")
+    :departs_too_early => error.conflict("{@message}", code: "after_departure")
+    else => error.conflict("{@message}", code: "{self}")
+  }
+}

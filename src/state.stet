@@ -57,7 +57,7 @@ pub State is saved_state.Stored {
       now is some(later) and earlier.fares.all(fare => later.fares.has(fare))
     })
 
-    tx.guard_rule("no flight or fare is removed", fares_stay, message: "a fare can't be removed")
+    tx.guard_rule("no flight or fare is removed", fares_stay)
 
     // These are proved for every route, and never run.
     if not tx.skips_proof {

@@ -26,18 +26,13 @@ test "only the feed changes flights and bookings" {
   }) == is_feed
 }
 
-test "no fare is removed" {
-  fewer_fares = Flight { ..samples.flight(), fares: ["Y"] }
-  expect not is_allowed(access.feed_role, state => state.ledger.put_flight("A", fewer_fares))
-}
-
-test "no event or flight is removed, as it would be by going back to an older ledger" {
+test "no event, flight or fare is removed, as it would be by going back to an older ledger" {
   older = samples.ledger()
   var newer = copy older
-  if each(true, false) {
-    expect newer.record(:booking(samples.booking()), samples.departure)
-  } else {
-    newer.put_flight("C", samples.flight())
+  match each("event", "flight", "fare") {
+    "event" => expect newer.record(:booking(samples.booking()), samples.departure)
+    "flight" => newer.put_flight("C", samples.flight())
+    else => newer.put_flight("A", Flight { ..samples.flight(), fares: ["Y", "M", "Q"] })
   }
 
   expect is_allowed_from(older, access.feed_role, state => state.ledger = copy newer)

@@ -248,15 +248,3 @@ test "nobody joins a flight over 48 hours after it departs, but its other events
     expect net_on_day_0(:a) == 0
   })
 }
-
-test "a stored booking that's long after departure still counts, and is still a duplicate" {
-  with_server(() => {
-    late = booking(:a, 2, Weekly.a.departure() + 100h)
-    expect put_flight("a", TestFlight { departs_at: "{late.at}" }).status() == 201
-    send(:booking(late))
-    expect Weekly.a.put().status() == 200
-
-    expect post_events([:booking(late)]).body == `{"recorded":0,"duplicates":1}`
-    expect net_on_day_0(:a) == 2
-  })
-}
