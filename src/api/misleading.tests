@@ -1,11 +1,13 @@
 // The owner's cases of reports that could mislead without warning.
 import json
 import time
-import server/scenarios { Reply, kill, set_disk_fault, start }
+import server/scenarios { Reply, anonymous, kill, set_disk_fault, start }
 import /src/event { Booking, Cancellation, Event, FareEvent, FlightChange }
 import /src/flight { Name, Route }
 import /src/group { Group, Holiday, Period }
-import /src/main { TestFlight, as_analyst, as_manager, post_events, put_flight, with_server }
+import /src/main {
+  TestFlight, as_analyst, as_feed, as_manager, post_events, put_flight, with_server,
+}
 
 with scenarios
 
@@ -225,5 +227,31 @@ test "a resend that departs too early is refused for any other reason first" {
     refused = put_flight("b", TestFlight { ..too_early, fares: ["Q"] })
     expect refused.status() == 409
       and refused.body == `{"error":"conflict","message":"a fare can't be removed"}`
+  })
+}
+
+test "a name that a route doesn't take is refused, after the caller and before the flight" {
+  with_three_flights(() => {
+    for (path, stray) in [
+      ("/flights/c/pace?agianst=a", "agianst"),
+      ("/flights/c/curve?Fare=Q", "Fare"),
+      ("/flights/c/demand?grup=", "grup"),
+      ("/flights/c/demand/Q?x", "x"),
+      ("/flights/c/forecast/Q?x=1", "x"),
+      ("/flights/nowhere/forecast?x=1", "x"),
+      ("/flights/a,b/forecast?x=1", "x"),
+      ("/flights/c/forecast/M?group=nowhere&x=1", "x"),
+      ("/pace?against=a", "against"),
+      ("/pace?=1", ""),
+      ("/forecasts?status=ahead", "status"),
+    ] {
+      refused = as_analyst().get(path)
+      expect refused.status() == 400 and refused.text_at("field") == stray
+      expect as_feed().get(path).status() == 403 and anonymous().get(path).status() == 401
+    }
+
+    for path in ["/pace?", "/pace?group=&limit=5&", "/pace?%6cimit=5", "/healthz?x=1"] {
+      expect as_analyst().get(path).status() == 200
+    }
   })
 }
