@@ -56,6 +56,7 @@ The spec leaves these open. Each says what the service does until the owner deci
   by the flight's latest departure time, so the event counts if the flight is put back to it or later.
 - A closure that's still going on reaches only to now. So a booking that's dated ahead isn't taken off
   a forecast's unseen demand until its time has passed.
+- A query's value that has no name, as in `?=1`, gets 400 with no `field`.
 - An empty `against` isn't a well-formed id, so it gets 400, though an empty `group` is ignored.
 - If a pace request's flight or group is refused, and `against` is also unknown, empty or the flight
   itself, the error is the one for the flight or group.

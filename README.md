@@ -51,8 +51,12 @@ Managers can also call the analysts' routes. An error is `{"error": code, "messa
 | Manager | `PUT` or `DELETE /groups/:id` and `/holidays/:id` | Defines or removes one |
 | Anyone | `GET /healthz` | Whether the service is ready |
 
-Every query parameter is optional. `/pace` judges `limit` flights a page (20, or up to 50), and
-shows those with `status`. So a page may be empty: pass its `next` as `from` until that's null.
+Every query parameter is optional. On a route that takes some, any other name gets 400, with that
+name as `field`, even if it has no value. Case matters. That comes after 401 and 403, and before an
+unknown flight, fare or group. The other routes ignore their query.
+
+`/pace` judges `limit` flights a page (20, or up to 50), and shows those with `status`. So a page may
+be empty: pass its `next` as `from` until that's null.
 `/forecasts` has the same flights and pages, but no `status`.
 
 ### Pace against one flight

@@ -188,7 +188,8 @@ test "no other route takes against" {
       ["curve", "demand", "demand/Q", "forecast", "forecast/Q"].map(name => "/flights/c/{name}")
     for path in reports + ["/pace", "/forecasts"] {
       for named in ["l", "a,b"] {
-        expect as_analyst().get("{path}?against={named}").body == as_analyst().get(path).body
+        refused = as_analyst().get("{path}?against={named}")
+        expect refused.status() == 400 and refused.text_at("field") == "against"
       }
     }
   })

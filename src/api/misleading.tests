@@ -242,13 +242,15 @@ test "a name that a route doesn't take is refused, after the caller and before t
       ("/flights/a,b/forecast?x=1", "x"),
       ("/flights/c/forecast/M?group=nowhere&x=1", "x"),
       ("/pace?against=a", "against"),
-      ("/pace?=1", ""),
       ("/forecasts?status=ahead", "status"),
     ] {
       refused = as_analyst().get(path)
       expect refused.status() == 400 and refused.text_at("field") == stray
       expect as_feed().get(path).status() == 403 and anonymous().get(path).status() == 401
     }
+
+    nameless = as_analyst().get("/pace?=1")
+    expect nameless.status() == 400 and not nameless.body.contains(`"field"`)
 
     for path in ["/pace?", "/pace?group=&limit=5&", "/pace?%6cimit=5", "/healthz?x=1"] {
       expect as_analyst().get(path).status() == 200

@@ -43,7 +43,12 @@ test "a route that reads its query takes just its own names" (name: Short, value
         reply =
           as_analyst().get("{path}?{sent_name.percent_encode()}={sent_value.percent_encode()}")
         if names_taken(route) is some(names) and not names.has(sent_name) {
-          expect reply.status() == 400 and reply.text_at("field") == sent_name
+          expect reply.status() == 400
+          expect if sent_name == "" {
+            not reply.body.contains(`"field"`)
+          } else {
+            reply.text_at("field") == sent_name
+          }
         } else {
           expect reply.status() == 200
         }

@@ -6,6 +6,7 @@ import json { Json }
 import server/http { Request }
 import server/store
 import server/verbs { Verbs }
+import ./query_names { OnlyNamesOf }
 import /src/access { Analyst }
 import /src/availability
 import /src/comparison { Comparison }
@@ -38,7 +39,13 @@ pub fn add_routes(edit router: http.Router<Text>) {
 data CurveQuery is http.Query { fare: Name? }
 data CurveReport is Json { flight: Text, fare: Text?, days: List<curve.Point> }
 
-fn show_curve(_: Analyst, request: Request, id: Name, query: CurveQuery) -> CurveReport {
+fn show_curve(
+  _: Analyst,
+  _: OnlyNamesOf<CurveQuery>,
+  request: Request,
+  id: Name,
+  query: CurveQuery,
+) -> CurveReport {
   now = Clock.now()
   database.read(request, state => {
     flight = error.found(state.ledger.flights.get(id))
@@ -69,7 +76,13 @@ fn Basis.of(chosen: Comparison) -> Basis {
 data FlightPaceQuery is http.Query { group: Name?, against: Name?? }
 data PaceReport is Json { flight: Text, pace: Flat<Pace>, compared_with: Basis }
 
-fn show_pace(_: Analyst, request: Request, id: Name, query: FlightPaceQuery) -> PaceReport {
+fn show_pace(
+  _: Analyst,
+  _: OnlyNamesOf<FlightPaceQuery>,
+  request: Request,
+  id: Name,
+  query: FlightPaceQuery,
+) -> PaceReport {
   now = Clock.now()
   database.read(request, state => pace_report(state, id, query, now))
 }
@@ -126,7 +139,12 @@ PacePage is Json { writes_null = true }
 
 // `status` is applied to each page once it's been chosen, so that one request never judges more
 // than `limit` flights.
-fn list_pace(_: Analyst, request: Request, query: PaceQuery) -> PacePage {
+fn list_pace(
+  _: Analyst,
+  _: OnlyNamesOf<PaceQuery>,
+  request: Request,
+  query: PaceQuery,
+) -> PacePage {
   now = Clock.now()
   database.read(request, state => {
     page = flights_on_sale(state, query.group, query.from, query.limit, now)
@@ -211,7 +229,13 @@ data DemandReport is Json {
   compared_with: Basis,
 }
 
-fn show_demand(_: Analyst, request: Request, id: Name, query: GroupQuery) -> DemandReport {
+fn show_demand(
+  _: Analyst,
+  _: OnlyNamesOf<GroupQuery>,
+  request: Request,
+  id: Name,
+  query: GroupQuery,
+) -> DemandReport {
   now = Clock.now()
   database.read(request, state => {
     flight = error.found(state.ledger.flights.get(id))
@@ -229,6 +253,7 @@ data FareReport is Json { flight: Text, curve: Flat<demand.Curve>, compared_with
 
 fn show_fare_demand(
   _: Analyst,
+  _: OnlyNamesOf<GroupQuery>,
   request: Request,
   id: Name,
   fare: Name,
@@ -315,7 +340,13 @@ data ForecastReport is Json {
   compared_with: Basis,
 }
 
-fn show_forecast(_: Analyst, request: Request, id: Name, query: GroupQuery) -> ForecastReport {
+fn show_forecast(
+  _: Analyst,
+  _: OnlyNamesOf<GroupQuery>,
+  request: Request,
+  id: Name,
+  query: GroupQuery,
+) -> ForecastReport {
   now = Clock.now()
   database.read(request, state => {
     flight = error.found(state.ledger.flights.get(id))
@@ -343,6 +374,7 @@ data FareForecastReport is Json {
 
 fn show_fare_forecast(
   _: Analyst,
+  _: OnlyNamesOf<GroupQuery>,
   request: Request,
   id: Name,
   fare: Name,
@@ -379,7 +411,12 @@ data ForecastLine {
 data ForecastPage { flights: List<ForecastLine>, next: Text? }
 ForecastPage is Json { writes_null = true }
 
-fn list_forecasts(_: Analyst, request: Request, query: ForecastQuery) -> ForecastPage {
+fn list_forecasts(
+  _: Analyst,
+  _: OnlyNamesOf<ForecastQuery>,
+  request: Request,
+  query: ForecastQuery,
+) -> ForecastPage {
   now = Clock.now()
   database.read(request, state => {
     page = flights_on_sale(state, query.group, query.from, query.limit, now)
