@@ -257,3 +257,27 @@ test "a name that a route doesn't take is refused, after the caller and before t
     }
   })
 }
+
+// C's group and figures, as each list shows them.
+fn lines_of_c(query: Str = "") -> (Text, Text) {
+  (
+    listed("/pace?{query}", ["group", "status", "usual_net"]),
+    listed("/forecasts?{query}", ["group", "total.forecast"]),
+  )
+}
+
+test "both lists say which group each flight used" {
+  with_three_flights(() => {
+    expect lines_of_c() == ("null on_pace 40", "null 100")
+    put_group("atlantic", Group { routes: [to_new_york] })
+    expect lines_of_c() == ("atlantic on_pace 40", "atlantic 100")
+
+    to_boston = Route { origin: "LHR", destination: "BOS" }
+    x = TestFlight { ..departing(Weekly.b.departure()), destination: to_boston.destination }
+    expect put_flight("x", x).status() == 201
+    send(:booking(Booking { ..booking(:b, 160, day: 9), id: "x-9", flight: "x" }))
+    put_group("Trial", Group { routes: [to_new_york, to_boston] })
+    expect lines_of_c() == ("Trial behind 80", "Trial 64")
+    expect lines_of_c("group=atlantic") == ("atlantic on_pace 40", "atlantic 100")
+  })
+}
