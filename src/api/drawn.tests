@@ -281,7 +281,7 @@ fn check_curve(airline: Airline, id: Str, fare: Text?) {
     == json.encode(airline.curve(id, fare, Clock.now()))
 }
 
-data PaceLine { flight: Text, departs_at: Moment, pace: Flat<Pace> }
+data PaceLine { flight: Text, departs_at: Moment, group: Text?, pace: Flat<Pace> }
 data PacePage is json.Json { flights: List<PaceLine>, next: Text? }
 
 fn check_pace_pages(airline: Airline, group: Text?, status: Str) {
@@ -290,9 +290,15 @@ fn check_pace_pages(airline: Airline, group: Text?, status: Str) {
   for id, flight in airline.flights {
     Schedule { on_sale_at, departs_at } = flight.schedule
     if flight.called_off or not (on_sale_at <= now < departs_at) { continue }
-    pace = airline.pace(id, airline.compare(id, group, now) else continue, now)
+    chosen = airline.compare(id, group, now) else continue
+    pace = airline.pace(id, chosen, now)
     if status == "" or status == pace.status {
-      expected.push(PaceLine { flight: id, departs_at, pace: Flat(pace) })
+      expected.push(PaceLine {
+        flight: id,
+        departs_at,
+        group: chosen.basis.group,
+        pace: Flat(pace),
+      })
     }
   }
 
@@ -310,6 +316,7 @@ fn check_pace_pages(airline: Airline, group: Text?, status: Str) {
 data ForecastLine {
   flight: Text,
   departs_at: Moment,
+  group: Text?,
   strength: Amount,
   total: Figures,
   unfilled_days: Int,
@@ -332,6 +339,7 @@ fn check_forecast_pages(airline: Airline, group: Text?, limit: Int) {
       ForecastLine {
         flight: line.flight,
         departs_at: line.departs_at,
+        group: chosen.basis.group,
         strength,
         total,
         unfilled_days,
