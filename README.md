@@ -56,8 +56,8 @@ name as `field`, even if it has no value. Case matters. That comes after 401 and
 unknown flight, fare or group. The other routes ignore their query.
 
 `/pace` judges `limit` flights a page (20, or up to 50), and shows those with `status`. So a page may
-be empty: pass its `next` as `from` until that's null.
-`/forecasts` has the same flights and pages, but no `status`.
+be empty: pass its `next` as `from` until that's null. `/forecasts` has the same flights and pages,
+but no `status`. Each line of both has the `group` that its flight used, or null if it's in none.
 
 ### Pace against one flight
 To compare a flight with one other, such as the same one last year, give that one's id as `against`.

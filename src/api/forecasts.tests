@@ -215,7 +215,7 @@ test "the flights on sale are listed with their forecasts, in the same pages as 
     for flight in [Weekly.d, :e] { flight.put() }
     first = as_analyst().get("/forecasts?limit=1")
     expect first.json_at("flights")
-      == `[{"flight":"c","departs_at":"2027-03-04T21:00:00.000Z","strength":1.500,`
+      == `[{"flight":"c","departs_at":"2027-03-04T21:00:00.000Z","group":null,"strength":1.500,`
         + `"total":{"recorded":40,"unseen":15.000,"to_come":9.000,"forecast":64.000},"unfilled_days":0}]`
     expect first.text_at("next") == as_analyst().get("/pace?limit=1").text_at("next")
 

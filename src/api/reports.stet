@@ -133,7 +133,9 @@ data PaceQuery is http.Query {
   limit: PageSize = 20,
 }
 
-data PaceLine is Json { flight: Text, departs_at: Moment, pace: Flat<Pace> }
+data PaceLine { flight: Text, departs_at: Moment, group: Text?, pace: Flat<Pace> }
+PaceLine is Json { writes_null = true }
+
 data PacePage { flights: List<PaceLine>, next: Text? }
 PacePage is Json { writes_null = true }
 
@@ -156,6 +158,7 @@ fn list_pace(
       lines.push(PaceLine {
         flight: id,
         departs_at: flight.schedule.departs_at,
+        group: chosen.group_name,
         pace: Flat(judged),
       })
     }
@@ -403,10 +406,13 @@ data ForecastQuery is http.Query { group: Name?, from: Text = "", limit: PageSiz
 data ForecastLine {
   flight: Text,
   departs_at: Moment,
+  group: Text?,
   strength: Strength,
   total: Figures,
   unfilled_days: Int,
 }
+
+ForecastLine is Json { writes_null = true }
 
 data ForecastPage { flights: List<ForecastLine>, next: Text? }
 ForecastPage is Json { writes_null = true }
@@ -434,6 +440,7 @@ fn list_forecasts(
       lines.push(ForecastLine {
         flight: id,
         departs_at: flight.schedule.departs_at,
+        group: chosen.group_name,
         strength: built.strength,
         total: built.total,
         unfilled_days: built.fares.sum(part => part.unfilled_days),
