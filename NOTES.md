@@ -1,15 +1,7 @@
 # Notes
 
 ## Open questions
-The spec leaves these open. Each says what the service does until the owner decides.
-
-- **May `against` name a called-off flight?** The ticket allows any flight, but rule 8 says that a
-  called-off one affects no comparison, and that rule is kept. The reply is 200 and `unknown`, with no
-  `usual_net`, `flights_compared` 0 and no flight in `compared_with`.
-- **What if the flight that `against` names has no figure for `days_before`?** Its own day of that
-  number may not be over yet (rule 6), or may have ended before it went on sale. Either way it's listed
-  in `compared_with`, but the pace is `unknown`, with no `usual_net` and `flights_compared` 0. As in an
-  average, a flight that wasn't on sale yet isn't taken to have 0 bookings.
+None.
 
 ## Rules that must always hold
 1. Net bookings equal additions minus cancellations, which is how many passengers hold a seat.
@@ -58,6 +50,7 @@ The spec leaves these open. Each says what the service does until the owner deci
   a forecast's unseen demand until its time has passed.
 - A query's value that has no name, as in `?=1`, gets 400 with no `field`.
 - An empty `against` isn't a well-formed id, so it gets 400, though an empty `group` is ignored.
+- A flight that `against` names is listed in `compared_with` even if it has no figure for that day.
 - If a pace request's flight or group is refused, and `against` is also unknown, empty or the flight
   itself, the error is the one for the flight or group.
 - For pace and demand, a flight isn't compared with flights that have more days left than it has. For

@@ -58,6 +58,8 @@ unknown flight, fare or group. The other routes ignore their query.
 `/pace` judges `limit` flights a page (20, or up to 50), and shows those with `status`. So a page may
 be empty: pass its `next` as `from` until that's null. `/forecasts` has the same flights and pages,
 but no `status`. Each line of both has the `group` that its flight used, or null if it's in none.
+A flight that's retimed during paging can be missed or repeated, and a made-up `from` gives the first
+page. A page of forecasts is promised in 10 seconds only if its flights are on one route.
 
 ### Pace against one flight
 To compare a flight with one other, such as the same one last year, give that one's id as `against`.
@@ -71,10 +73,10 @@ Its route, date, holidays and groups don't matter. For the two flights above:
 - `usual_net` is the named flight's net bookings, at `days_before` its own departure.
 - `status` goes by the tolerances that the flight would use anyway, or those of `group`, which only
   the flight itself has to be in. `min_flights` and `max_flights` don't apply.
-- It's `unknown`, with no `usual_net` and `flights_compared` 0, if none of the flight's own days is
-  over, or if the named flight hasn't finished that day, wasn't on sale by its end, or is called off.
-  So of two flights on sale, ask for the later one's pace against the earlier. A called-off one isn't
-  listed in `compared_with`.
+- The reply is 200 and `unknown`, with no `usual_net` and `flights_compared` 0, if none of the
+  flight's own days is over, or if the named flight is called off or has no figure for that day. It
+  has none if it hasn't finished the day, or wasn't on sale by its end. So of two flights on sale, ask
+  for the later one's pace against the earlier. A called-off one isn't listed in `compared_with`.
 - An unknown `against` gets 404. One that's malformed, empty or the flight itself gets 400.
 
 ### Resending a flight
@@ -82,6 +84,9 @@ A resend that moves the departure earlier gets 409 `after_departure`, and change
 the flight's additions is dated more than 48 hours after the new departure, even one that's since
 been canceled. Any other refusal comes first. A resend that keeps or delays the departure isn't
 refused for this, even if such additions are already stored.
+
+A wrong departure that this rule allows can't be told from a real retiming. **Send timetabled
+departures, and not delays,** which can change a flight's weekday, and so what it's compared with.
 
 ### Called-off flights
 The feed calls a flight off by sending it with `"called_off": true`. That's false when it's left out,
@@ -95,6 +100,8 @@ likely to have been sent without its bookings. So it isn't chosen for another fl
 or forecast, isn't in `compared_with`, and takes no place in `max_flights`. One addition brings it
 back, even if that's later canceled, but fare events don't. Its own reports still answer, and
 `against` may name it. An empty flight that hasn't departed counts like any other.
+
+A flight whose bookings are only partly loaded isn't left out, and looks weak.
 
 ### Events
 Each event has a `type`, an `id` of its own and the time it happened, `at`.
@@ -136,7 +143,8 @@ until then. A fare with no events is open throughout, even one that's added to t
 Unless `?group=` names one, a flight uses the first group by name that has it, or else the flights
 on its route and weekday. In any group, it's compared only with flights that depart during the same
 holidays as it does, or like it during none, unless `against` names another. A holiday without
-`airports` applies everywhere.
+`airports` applies everywhere. Among group names, capitals come before small letters, so `Trial` is
+before `atlantic`.
 
 ## The figures
 - **Day n** is the 24 hours that end exactly n days before departure. Day 0 is the last.
@@ -161,6 +169,7 @@ holidays as it does, or like it during none, unless `against` names another. A h
   So a day can be `unfilled`, or a pace `unknown`, though another flight could have answered.
 - Demand is counted before cancellations.
 - A cancellation and a new booking on one flight, as for a change of fare, is a new addition.
+- A passenger counts as demand at each move onto a flight, even a return to one that they'd left.
 - Each fare is estimated alone. Someone who found one closed and bought a dearer one may be counted
   twice in the flight's total.
 - A called-off flight goes on gaining unseen demand while a fare is closed, in its forecast as in its
@@ -294,8 +303,10 @@ They rely on the check below that no fare is removed.
   others, but not that the routes use it.
 - Reading fare events from the store, and giving each fare the other flights' sales and closures in
   that same fare, even where a page's flights share them.
-- The pages of `/pace` and `/forecasts`, and what each reply shows.
-- Reading requests, which reports are refused, and which reason a refused event is given.
+- The pages of `/pace` and `/forecasts`, each line's `group` and sum of `unfilled_days`, and what each
+  reply shows.
+- Reading requests, which reports and query names are refused, and which reason a refused event or
+  flight is given.
 - That a batch is saved whole through crashes and races.
 - Who may call each route, and that a token in two lists stops the start.
 - Speed. Choosing flights doesn't read a route's whole history, even one that has no bookings.

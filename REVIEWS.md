@@ -1,4 +1,5 @@
 # Reviews
+The owner has since settled the ten questions below. README.md says what the service does today.
 
 ## 2027-01-08, at d5aa3d8
 **No bug found.** Everything below was tried on the built server.
