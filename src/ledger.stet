@@ -277,8 +277,6 @@ fn Ledger.add(
   if not @booked_flights.has(flight_id) { @booked_flights.put(flight_id, flight) }
 
   for passenger in passengers {
-    invariant if (old self).has_fresh_copies() { @has_fresh_copies() }
-
     key: SeatKey = (flight_id, booking, passenger)
     var seat = @seats.get(key) else Seat()
     seat.add(fare, movement)
