@@ -12,7 +12,8 @@ If a token is in two lists, the service exits with status 2 before it opens its 
     FEED_TOKENS=feed:$FEED ANALYST_TOKENS=ana:$ANALYST MANAGER_TOKENS=max:$MANAGER tmp/main &
 
 It listens on `HOST` and `PORT` (127.0.0.1:8080), and keeps its data in the folder `DATA` (data).
-If it's called by a domain name, list that in `HOSTS`.
+If it's called by a domain name, list that in `HOSTS`. Each start looks up which flights have had a
+passenger, which takes about a second for every 75,000 that have.
 
 Here the fare Q sells two seats on one Friday's flight, and closes early on the next:
 
