@@ -3,11 +3,8 @@ import tasks
 import time
 import ./api/model { Airline }
 import ./event { Booking, Event }
-import ./flight { Route }
 import ./group { Period, Periods }
-import ./samples { departure }
-
-const to_boston = Route { origin: "LHR", destination: "BOS" }
+import ./samples { departure, pick, to_boston }
 
 fn flight_on(day: Int) -> Flight { samples.flight(departure + 24h * day) }
 
@@ -150,10 +147,6 @@ test "a peer is found beyond years of flights that were sent without bookings, w
   state.add_booked("first", flight_on(-3700))
   state.groups.put("daily", Group { routes: [flight_on(0).route] })
   expect tasks.isolated(limits: search_limits, () => peers(state)) == "first"
-}
-
-fn pick<T: Copy>(edit rng: Rng, choices: [T]) -> T {
-  rng.choice(choices) else panic("there's a choice")
 }
 
 // Days from the sample's departure. They're few, so that flights tie, and meet the ends of periods.

@@ -1,4 +1,5 @@
 // Values that several modules' tests share.
+import random { Rng }
 import ./event { Booking, FlightChange }
 import ./flight { Flight, Route }
 import ./ledger { Ledger }
@@ -6,10 +7,13 @@ import ./schedule { Schedule }
 
 pub const departure = Moment.from_seconds(1_804_248_000)  // Friday 2027-03-05, at 12:00 UTC
 
+pub const to_new_york = Route { origin: "LHR", destination: "JFK" }
+pub const to_boston = Route { origin: "LHR", destination: "BOS" }
+
 // A flight from London to New York, which is on sale for ten days.
 pub fn flight(departs_at: Moment = departure) -> Flight {
   Flight {
-    route: Route { origin: "LHR", destination: "JFK" },
+    route: to_new_york,
     schedule: Schedule { on_sale_at: departs_at - 240h, departs_at },
     utc_offset: 0,
     fares: ["Y", "Q"],
@@ -46,4 +50,9 @@ pub fn change() -> FlightChange {
     to: "B",
     fare: "Y",
   }
+}
+
+// One of these at random, for the tests that draw their own values.
+pub fn pick<T: Copy>(edit rng: Rng, choices: [T]) -> T {
+  rng.choice(choices) else panic("there's a choice")
 }

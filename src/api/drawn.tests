@@ -8,25 +8,19 @@ import server/scenarios { Reply, power_loss, start, wait }
 import ./model {
   Airline, Amount, Comparison, Demand, FareDemand, FareForecast, Figures, Forecast, Pace,
 }
+import ./scenes { scene_start }
 import /src/event { Booking, Cancellation, Event, FareEvent, FlightChange }
 import /src/flight { Airport, Fares, Flight, Name, Route }
 import /src/group { Group, Holiday, Period, Weekday }
 import /src/main { TestFlight, as_analyst, as_manager, post_events, put_flight, with_server }
+import /src/samples { pick, to_boston, to_new_york }
 import /src/schedule { Schedule }
 
 with scenarios
 
-const first_noon = Moment.from_seconds(1_803_902_400)  // Three hours after a scene starts.
+const first_noon = scene_start + 3h
 
-const routes: List<Route> = [
-  Route { origin: "LHR", destination: "JFK" },
-  Route { origin: "LHR", destination: "BOS" },
-  Route { origin: "MAN", destination: "JFK" },
-]
-
-fn pick<T: Copy>(edit rng: Rng, choices: [T]) -> T {
-  rng.choice(choices) else panic("there's a choice")
-}
+const routes: List<Route> = [to_new_york, to_boston, Route { origin: "MAN", destination: "JFK" }]
 
 fn draw_flight(edit rng: Rng) -> Flight {
   day = 7 * rng.between(-2, 1) + pick(edit rng, [0, 0, 1])
