@@ -1,5 +1,6 @@
 import tasks
 import server/scenarios { power_loss, start }
+import ./scenes { Sample, booking_at, cancel, fare_event, report, send, with_samples }
 import /src/event { Booking, Cancellation, FlightChange }
 import /src/flight { Name }
 import /src/main { as_analyst, as_feed, post_events, put_flight, with_server }
@@ -34,6 +35,31 @@ test "a refused event is named, and nothing in its batch is saved" {
     expect refused.status() == 409
     expect refused.text_at("error") == "unknown_flight" and refused.text_at("field") == "events[1]"
     expect post_events([:booking(booking()), :flight_change(move())]).int_at("recorded") == 2
+  })
+}
+
+fn net_on_day_0(flight: Sample) -> Int { report(flight, "curve").int_at("days.30.on_day.net") }
+
+test "nobody joins a flight over 48 hours after it departs, but its other events are accepted" {
+  with_samples([:e, :a, :b], () => {
+    deadline = Sample.e.departure() + 48h
+    (on_e, on_a) = (booking_at("e", 2, deadline), scenes.booking(:a, 1, day: 9))
+    for booked in [on_e, on_a] { send(:booking(booked)) }
+
+    for late in [
+      Event.booking(booking_at("e", 2, deadline + 1s)),
+      scenes.change(on_a, :e, deadline + 1s),
+    ] {
+      refused = post_events([:booking(booking_at("e", 5, deadline - 1h)), late])
+      expect refused.status() == 409 and refused.text_at("error") == "after_departure"
+      expect net_on_day_0(:e) == 2 and report(:a, "pace").int_at("net") == 1
+    }
+
+    at = deadline + 24h
+    cancel(Booking { ..on_e, passengers: ["p0"] }, at)
+    send(scenes.change(Booking { ..on_e, passengers: ["p1"] }, :a, at))
+    send(:fare_closed(fare_event("e", at)))
+    expect net_on_day_0(:e) == 0
   })
 }
 

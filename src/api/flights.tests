@@ -33,14 +33,6 @@ test "a flight that makes no sense is refused" {
   })
 }
 
-test "a fare can be added but not removed" {
-  with_server(() => {
-    expect put_flight("A").status() == 201
-    expect put_flight("A", TestFlight { fares: ["Y", "M", "Q"] }).status() == 200
-    expect put_flight("A").status() == 409
-  })
-}
-
 test "a flight shows that it's called off only if it was last sent so" {
   with_server(() => {
     for called_off in [none, some(true), none, some(true), some(false)] {

@@ -1,6 +1,7 @@
 // Which names each route's query may have, from README.md's table of routes.
-import server/scenarios { served_routes }
-import /src/main { as_analyst, put_flight, with_server }
+import server/scenarios { anonymous, served_routes }
+import ./scenes { with_steady_sales }
+import /src/main { as_analyst, as_feed, put_flight, with_server }
 
 with scenarios
 
@@ -53,6 +54,34 @@ test "a route that reads its query takes just its own names" (name: Short, value
           expect reply.status() == 200
         }
       }
+    }
+  })
+}
+
+test "a name that a route doesn't take is refused, after the caller and before the flight" {
+  with_steady_sales(() => {
+    for (path, stray) in [
+      ("/flights/c/pace?agianst=a", "agianst"),
+      ("/flights/c/curve?Fare=Q", "Fare"),
+      ("/flights/c/demand?grup=", "grup"),
+      ("/flights/c/demand/Q?x", "x"),
+      ("/flights/c/forecast/Q?x=1", "x"),
+      ("/flights/nowhere/forecast?x=1", "x"),
+      ("/flights/a,b/forecast?x=1", "x"),
+      ("/flights/c/forecast/M?group=nowhere&x=1", "x"),
+      ("/pace?against=a", "against"),
+      ("/forecasts?status=ahead", "status"),
+    ] {
+      refused = as_analyst().get(path)
+      expect refused.status() == 400 and refused.text_at("field") == stray
+      expect as_feed().get(path).status() == 403 and anonymous().get(path).status() == 401
+    }
+
+    nameless = as_analyst().get("/pace?=1")
+    expect nameless.status() == 400 and not nameless.body.contains(`"field"`)
+
+    for path in ["/pace?", "/pace?group=&limit=5&", "/pace?%6cimit=5", "/healthz?x=1"] {
+      expect as_analyst().get(path).status() == 200
     }
   })
 }

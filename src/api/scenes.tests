@@ -136,6 +136,8 @@ pub fn peers(flight: Sample, path: Str) -> Text {
   fields(report(flight, path), ["compared_with.flights"])
 }
 
+pub fn unseen(flight: Sample) -> Text { report(flight, "demand/Q").json_at("total.unseen") }
+
 pub fn forecast_total(flight: Sample) -> Text {
   fields(report(flight, "forecast"), ["total.forecast"])
 }
