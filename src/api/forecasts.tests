@@ -1,9 +1,10 @@
 // The owner's cases of forecasts. Figures are written as recorded, unseen, to come and forecast.
 import server/scenarios { Reply }
 import ./scenes {
-  Sample, add_flights, book, booking, booking_at, cancel, change, close_on, fare_event, peers,
-  put_group, report, resend, send, with_samples,
+  Sample, add_flights, book, booking, booking_at, cancel, change, close_on, departing, fare_event,
+  fields, peers, put_group, report, resend, send, with_samples, with_steady_sales,
 }
+import /src/event { Booking }
 import /src/group { Group }
 import /src/main { TestFlight, as_analyst, put_flight }
 import /src/samples { to_new_york }
@@ -196,5 +197,45 @@ test "a peer's first opening closes its fare if it's at departure, but not if it
     send(:fare_opened(fare_event("b", Sample.b.departure() + lateness)))
     expect report(:b, "demand/Q").int_at("closures.size") == closures
     expect_forecast(:c, "1.500", total)
+  })
+}
+
+test "half a thousandth is rounded up in a forecast's usual sales, but to even in a pace" {
+  with_steady_sales(() => {
+    for weeks in 1..=14 {
+      id = "a-{weeks}"
+      expect put_flight(id, departing(Sample.a.departure() - 168h * weeks)).status() == 201
+      count = if weeks == 1 { 41 } else { 40 }
+      send(:booking(booking_at(id, count, Sample.a.at(9) - 168h * weeks)))
+    }
+
+    expect fields(report(:c, "pace"), ["flights_compared", "usual_net"]) == "16 40.062"
+    expect fields(report(:c, "forecast/Q"), ["days.21.days_before", "days.21.usual"]) == "9 40.063"
+  })
+}
+
+test "a forecast starts from a rounded average, so its unseen demand can differ from an estimate's" {
+  with_steady_sales(() => {
+    add_flights([:e])
+    book(:e, 40, day: 9)
+    book(:e, 2, day: 5)
+    close_on(:c, day: 5, until_hour: 12)
+    expect report(:c, "demand").json_at("total.unseen") == "0.333"
+    expect_forecast(:c, "1.000", "40, 0.334, 40, 80.334")
+  })
+}
+
+test "passengers who leave and come back are recorded twice, but change neither pace nor strength" {
+  with_steady_sales(() => {
+    add_flights([:z])
+    booked = booking(:c, 40, day: 9)
+    send(change(booked, to: :z, at: Sample.c.at(6)))
+    send(change(Booking { ..booked, flight: "z" }, to: :c, at: Sample.c.at(6) + 1h))
+
+    expect report(:c, "curve").int_at("days.size") == 28
+    expect report(:c, "curve").json_at("days.27.to_date")
+      == `{"additions":80,"cancellations":40,"net":40,"moved_in":40,"moved_out":40}`
+    expect report(:c, "pace").text_at("status") == "on_pace"
+    expect_forecast(:c, "1.000", "80, 0, 60, 140")
   })
 }

@@ -4,6 +4,7 @@ import ./scenes {
   add_flights, book, fields, line_of_c, put_group, put_holiday, report, with_steady_sales,
 }
 import /src/group { Group }
+import /src/main { as_analyst, as_manager }
 import /src/samples { to_boston, to_new_york }
 
 with scenarios
@@ -38,5 +39,19 @@ test "both lists say which group each flight used" {
     put_group("Trial", Group { routes: [to_new_york, to_boston] })
     expect lines_of_c() == ("Trial behind 80", "Trial 64")
     expect lines_of_c("group=atlantic") == ("atlantic on_pace 40", "atlantic 100")
+  })
+}
+
+test "once a group is deleted, both lists go back to the default one" {
+  with_steady_sales(() => {
+    put_group("strict", Group { routes: [to_new_york], min_flights: 3 })
+    expect lines_of_c() == ("strict unknown null", "strict 40")
+    expect line_of_c("/forecasts", ["unfilled_days"]) == "8"
+
+    expect as_manager().delete("/groups/strict").status() == 204
+    expect lines_of_c() == ("null on_pace 40", "null 100")
+    for path in ["/pace", "/forecasts"] {
+      expect as_analyst().get("{path}?group=strict").status() == 404
+    }
   })
 }

@@ -1,4 +1,5 @@
-// Which flights count as another's peers, when some are called off or flew without bookings.
+// Which flights count as another's peers, when some are resent, called off or flew without
+// bookings.
 import json
 import server/scenarios { kill, set_disk_fault, start }
 import ./scenes {
@@ -7,7 +8,7 @@ import ./scenes {
   send, unseen, with_samples, with_steady_sales,
 }
 import /src/group { Group }
-import /src/main { TestFlight, as_analyst, put_flight }
+import /src/main { TestFlight, as_analyst, post_events, put_flight }
 import /src/samples { to_new_york }
 
 with scenarios
@@ -141,5 +142,38 @@ test "an empty flight counts until it departs, and a flight change brings one ba
 
     send(change(booking(:a, 1, day: 9), to: :e, at: Sample.a.at(8)))
     expect pace_summary(:c) == "ahead 26.333 [e,a,b]"
+  })
+}
+
+test "a peer that's resent on another route is left out, until it's sent back" {
+  with_steady_sales(() => {
+    expect put_flight("b", TestFlight { ..Sample.b.flight(), destination: "BOS" }).status() == 200
+    expect peers(:c, "pace") == "[a]"
+    kill()
+    start([])
+    expect peers(:c, "pace") == "[a]"
+
+    resend(:b)
+    expect peers(:c, "pace") == "[a,b]"
+  })
+}
+
+test "a refused booking doesn't make a flight a peer, but one made while it was called off does" {
+  with_steady_sales(() => {
+    add_flights([:e])
+    refused =
+      post_events([:booking(booking(:e, 10, day: 9)), :booking(booking(:e, 1, day: 9, fare: "M"))])
+
+    expect refused.status() == 409 and refused.text_at("error") == "unknown_fare"
+    expect peers(:c, "pace") == "[a,b]"
+
+    resend(:e, called_off: true)
+    book(:e, 10, day: 9)
+    kill()
+    start([])
+    expect peers(:c, "pace") == "[a,b]"
+
+    resend(:e)
+    expect pace_summary(:c) == "ahead 30 [e,a,b]"
   })
 }

@@ -23,6 +23,7 @@ pub table Sample | days_after_c: Int | destination: Str {
   g              | 35                | "JFK"
   w              | -7                | "BOS"
   x              | -3                | "BOS"
+  z              | 0                 | "BOS"
 }
 
 pub fn Sample.departure(self) -> Moment { scene_start + 84h + 24h * @days_after_c }
