@@ -9,17 +9,25 @@ import server/http
 import server/saved_state
 import server/saved_state_disk
 import ./access
+import ./api/curves
+import ./api/demands
 import ./api/feed
 import ./api/flights
+import ./api/forecasts
 import ./api/groups
-import ./api/reports
+import ./api/paces
+import ./api/pages
 import ./state { database }
 
 fn add_routes(edit router: http.Router<Text>) {
   flights.add_routes(edit router)
   feed.add_routes(edit router)
   groups.add_routes(edit router)
-  reports.add_routes(edit router)
+  curves.add_routes(edit router)
+  paces.add_routes(edit router)
+  demands.add_routes(edit router)
+  forecasts.add_routes(edit router)
+  pages.add_routes(edit router)
   router.health("/healthz", () => true)
 }
 

@@ -1,35 +1,16 @@
 // The owner's cases of forecasts. Figures are written as recorded, unseen, to come and forecast.
-import server/scenarios { Reply }
+import server/scenarios
 import ./scenes {
   Sample, add_flights, book, booking, booking_at, cancel, change, close_on, departing, fare_event,
-  fields, peers, put_group, report, resend, send, with_samples, with_steady_sales,
+  fields, figures, peers, put_group, report, resend, send, with_samples, with_steady_sales,
+  with_strong_c,
 }
 import /src/event { Booking }
 import /src/group { Group }
-import /src/main { TestFlight, as_analyst, put_flight }
+import /src/main { TestFlight, put_flight }
 import /src/samples { to_new_york }
 
 with scenarios
-
-// C sold twice as much as A and B on day 9, and its Q was closed for all of day 5.
-fn with_strong_c(scene: fn()) {
-  with_samples([:a, :b, :c], () => {
-    for (flight, on_day_5) in [(Sample.a, 8), (:b, 12)] {
-      book(flight, 20, day: 9)
-      book(flight, on_day_5, day: 5)
-      book(flight, 6, day: 1, hour: 6, fare: "Y")
-    }
-
-    book(:c, 40, day: 9)
-    close_on(:c, day: 5)
-    scene()
-  })
-}
-
-fn figures(reply: Reply, path: Str = "total") -> Text {
-  parts = ["recorded", "unseen", "to_come", "forecast"].map(part => reply.json_at("{path}.{part}"))
-  parts.map(part => "{part.trim_suffix(".000")}").join(", ")
-}
 
 fn expect_forecast(flight: Sample, strength: Str, total: Str) {
   reply = report(flight, "forecast")
@@ -133,49 +114,6 @@ test "a flight that has sold nothing yet, or isn't on sale yet, is forecast to s
   with_strong_c(() => {
     add_flights([:d, :g])
     for flight in [Sample.d, :g] { expect_forecast(flight, "1.000", "0, 0, 36, 36") }
-  })
-}
-
-test "the flights on sale are listed with their forecasts, in the same pages as their paces" {
-  with_strong_c(() => {
-    add_flights([:d, :g])
-    first = as_analyst().get("/forecasts?limit=1")
-    expect first.json_at("flights")
-      == `[{"flight":"c","departs_at":"2027-03-04T21:00:00.000Z","group":null,"strength":1.500,`
-        + `"total":{"recorded":40,"unseen":15.000,"to_come":9.000,"forecast":64.000},"unfilled_days":0}]`
-    expect first.text_at("next") == as_analyst().get("/pace?limit=1").text_at("next")
-
-    second = as_analyst().get("/forecasts?limit=1&from={first.text_at("next")}")
-    expect second.text_at("flights.0.flight") == "d"
-      and figures(second, "flights.0.total") == "0, 0, 36, 36"
-    expect second.json_at("next") == "null"
-
-    expect as_analyst().get("/forecasts?group=nowhere").status() == 404
-    expect as_analyst().get("/forecasts?limit=1&from=nonsense").body == first.body
-    for query in ["limit=0", "limit=51"] {
-      expect as_analyst().get("/forecasts?{query}").status() == 400
-    }
-  })
-}
-
-test "flights on one page that have the same peers each go by their own fares and min_flights" {
-  with_strong_c(() => {
-    departs_at = Sample.d.departure()
-    only_y = TestFlight { departs_at: "{departs_at}", fares: ["Y"] }
-    expect put_flight("only-y", only_y).status() == 201
-    expect put_flight("later", TestFlight { departs_at: "{departs_at + 1h}" }).status() == 201
-
-    // The first group by name has A, B, C and only-y. The other has the later flight too.
-    put_group("early", Group { routes: [to_new_york], hours: [21] })
-    put_group("route", Group { routes: [to_new_york], min_flights: 3 })
-
-    page = as_analyst().get("/forecasts")
-    for index, total in ["40, 15, 9, 64", "0, 0, 6, 6", "0, 0, 0, 0"] {
-      id = page.text_at("flights.{index}.flight")
-      expect as_analyst().get("/flights/{id}/forecast").json_at("compared_with.flights")
-        == `["a","b"]`
-      expect figures(page, "flights.{index}.total") == total
-    }
   })
 }
 

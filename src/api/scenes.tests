@@ -143,6 +143,12 @@ pub fn forecast_total(flight: Sample) -> Text {
   fields(report(flight, "forecast"), ["total.forecast"])
 }
 
+// A forecast's recorded, unseen, to-come and forecast demand.
+pub fn figures(reply: Reply, path: Str = "total") -> Text {
+  parts = ["recorded", "unseen", "to_come", "forecast"].map(part => reply.json_at("{path}.{part}"))
+  parts.map(part => "{part.trim_suffix(".000")}").join(", ")
+}
+
 // These fields of C's line in a list.
 pub fn line_of_c(path: Str, names: [Str]) -> Text {
   page = as_analyst().get(path)
@@ -164,6 +170,21 @@ pub fn with_steady_sales(scene: fn()) {
   with_samples([:a, :b, :c], () => {
     for flight in [Sample.a, :b, :c] { book(flight, 40, day: 9) }
     for flight in [Sample.a, :b] { book(flight, 60, day: 0) }
+    scene()
+  })
+}
+
+// C sold twice as much as A and B on day 9, and its Q was closed for all of day 5.
+pub fn with_strong_c(scene: fn()) {
+  with_samples([:a, :b, :c], () => {
+    for (flight, on_day_5) in [(Sample.a, 8), (:b, 12)] {
+      book(flight, 20, day: 9)
+      book(flight, on_day_5, day: 5)
+      book(flight, 6, day: 1, hour: 6, fare: "Y")
+    }
+
+    book(:c, 40, day: 9)
+    close_on(:c, day: 5)
     scene()
   })
 }

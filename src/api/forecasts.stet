@@ -1,0 +1,89 @@
+// The routes for one flight's forecast.
+import error
+import format { Flat }
+import json { Json }
+import server/http { Request }
+import server/verbs { Verbs }
+import ./query_names { OnlyNamesOf }
+import ./reports { Basis, GroupQuery, check_has_fare, reading_peers }
+import /src/access { Analyst }
+import /src/analysis { forecast_of, usual_sales }
+import /src/comparison
+import /src/flight { Name }
+import /src/forecast { Figures, Strength }
+import /src/state { database }
+
+pub fn add_routes(edit router: http.Router<Text>) {
+  router.with(reading_peers, group => {
+    group.read("GET /flights/:id/forecast", show_forecast)
+    group.read("GET /flights/:id/forecast/:fare", show_fare_forecast)
+  })
+}
+
+data FareForecast { fare: Text, total: Figures, unfilled_days: Int }
+
+data ForecastReport is Json {
+  flight: Text,
+  strength: Strength,
+  total: Figures,
+  fares: List<FareForecast>,
+  compared_with: Basis,
+}
+
+fn show_forecast(
+  _: Analyst,
+  _: OnlyNamesOf<GroupQuery>,
+  request: Request,
+  id: Name,
+  query: GroupQuery,
+) -> ForecastReport {
+  now = Clock.now()
+  database.read(request, state => {
+    flight = error.found(state.ledger.flights.get(id))
+    chosen = comparison.choose(state, id, flight, query.group, now, among: :departed)
+    usuals = usual_sales(state.ledger, flight.fares, chosen, now)
+    built = forecast_of(state.ledger, id, flight, usuals, now)
+    ForecastReport {
+      flight: id,
+      strength: built.strength,
+      total: built.total,
+      fares: built.fares.map(part => {
+        FareForecast { fare: part.fare, total: part.total, unfilled_days: part.unfilled_days }
+      }),
+      compared_with: Basis.of(chosen),
+    }
+  })
+}
+
+data FareForecastReport is Json {
+  flight: Text,
+  strength: Strength,
+  curve: Flat<forecast.Curve>,
+  compared_with: Basis,
+}
+
+fn show_fare_forecast(
+  _: Analyst,
+  _: OnlyNamesOf<GroupQuery>,
+  request: Request,
+  id: Name,
+  fare: Name,
+  query: GroupQuery,
+) -> FareForecastReport {
+  now = Clock.now()
+  database.read(request, state => {
+    flight = error.found(state.ledger.flights.get(id))
+    check_has_fare(flight, fare)
+    chosen = comparison.choose(state, id, flight, query.group, now, among: :departed)
+    usuals = usual_sales(state.ledger, flight.fares, chosen, now)
+    built = forecast_of(state.ledger, id, flight, usuals, now)
+    wanted =
+      built.fares.first_where(part => part.fare == fare) else panic("the flight sells this fare")
+    FareForecastReport {
+      flight: id,
+      strength: built.strength,
+      curve: Flat(wanted),
+      compared_with: Basis.of(chosen),
+    }
+  })
+}
