@@ -6,6 +6,7 @@ import ./curve
 import ./demand { FareSales }
 import ./flight { Flight, Name }
 import ./forecast { Forecast }
+import ./group { FlightCount }
 import ./ledger { Ledger }
 import ./pace { Pace }
 import ./schedule { has_reached }
@@ -43,7 +44,6 @@ fn sales_of(ledger: Ledger, id: Str, flight: Flight) -> pace.Sales {
   pace.Sales { schedule: flight.schedule, holds: ledger.holds_on(id) }
 }
 
-// A peer that doesn't sell a fare says nothing about the demand for it, so it's left out.
 pub fn demand_curves(
   ledger: Ledger,
   id: Str,
@@ -62,25 +62,19 @@ pub fn demand_curves(
   }
 
   own = sales_by_fare(ledger, id, flight, now)
-  peers = chosen.peers.map(((peer_id, peer)) => sales_by_fare(ledger, peer_id, peer, now))
+  peers = PeerSales.of(ledger, chosen, now)
   fares.map(fare => {
     sales = own.get(fare) else panic("the flight sells this fare")
-    demand.build(
-      fare,
-      sales,
-      peers.filter_map(peer => copy peer.get(fare)),
-      chosen.group.min_flights,
-      now,
-    )
+    demand.build(fare, sales, peers.in_fare(fare), chosen.group.min_flights, now)
   })
 }
 
-// `usuals` has one for each of the flight's fares.
 pub fn forecast_of(
   ledger: Ledger,
   id: Str,
   flight: Flight,
-  usuals: [Usual],
+  chosen: Comparison,
+  edit cache: UsualCache,
   now: Moment,
 ) -> Forecast {
   // **All that's stored.** A fare's recorded total is every addition that the ledger has for it.
@@ -95,6 +89,8 @@ pub fn forecast_of(
 
   claim if flight.called_off or flight.schedule.departs_at <= now { result.total.to_come == 0 }
 
+  key = (chosen.peers.map(peer => peer.0), flight.fares.join(" "), chosen.group.min_flights)
+  usuals = cache.known.get_or_insert_by(key, () => usual_sales(ledger, flight.fares, chosen, now))
   own = sales_by_fare(ledger, id, flight, now)
   var fares = List<forecast.Fare>()
   for index, name in flight.fares {
@@ -103,23 +99,43 @@ pub fn forecast_of(
     }
 
     sales = own.get(name) else panic("the flight sells this fare")
-    fares.push(forecast.Fare { name, sales, usual: usuals[index] })
+    usual = usuals.get(name) else panic("the cache's key has the flight's fares")
+    fares.push(forecast.Fare { name, sales, usual })
   }
 
   forecast.build(fares, flight.called_off, now)
 }
 
-// What the chosen flights usually sell in each of these fares. A peer that doesn't sell a fare is
-// left out of it.
-pub fn usual_sales(ledger: Ledger, fares: [Name], chosen: Comparison, now: Moment) -> List<Usual> {
-  peers = chosen.peers.map(((peer_id, peer)) => sales_by_fare(ledger, peer_id, peer, now))
-  prove every peer in peers {
+// What's usual in each fare, by peers, fares and `min_flights`. Reading peers takes most of a
+// forecast's time, and the flights on a page usually have the same ones. It's only good for one
+// ledger at one time, so each request makes its own.
+pub type UsualCache { known: Map<(List<Text>, Text, FlightCount), Map<Text, Usual>> = Map() }
+
+pub fn UsualCache.new() -> UsualCache { UsualCache {} }
+
+fn usual_sales(ledger: Ledger, fares: [Name], chosen: Comparison, now: Moment) -> Map<Text, Usual> {
+  peers = PeerSales.of(ledger, chosen, now)
+  var usuals = Map<Text, Usual>()
+  for fare in fares {
+    usuals[fare] = Usual.of(peers.in_fare(fare), chosen.group.min_flights, now)
+  }
+
+  usuals
+}
+
+// The sales of each of a flight's peers, by fare.
+type PeerSales { peers: List<Map<Text, FareSales>> }
+  claim every peer in @peers {
     every _, sold in peer { availability.are_apart(sold.closures) }
   }
 
-  fares.map(fare => {
-    Usual.of(peers.filter_map(peer => copy peer.get(fare)), chosen.group.min_flights, now)
-  })
+fn PeerSales.of(ledger: Ledger, chosen: Comparison, now: Moment) -> PeerSales {
+  PeerSales { peers: chosen.peers.map(((id, peer)) => sales_by_fare(ledger, id, peer, now)) }
+}
+
+// A peer that doesn't sell a fare says nothing about the demand for it, so it's left out.
+fn PeerSales.in_fare(self, fare: Str) -> List<FareSales> {
+  @peers.filter_map(peer => copy peer.get(fare))
 }
 
 fn sales_by_fare(ledger: Ledger, id: Str, flight: Flight, now: Moment) -> Map<Text, FareSales> {

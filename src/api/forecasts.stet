@@ -7,11 +7,11 @@ import server/verbs { Verbs }
 import ./query_names { OnlyNamesOf }
 import ./reports { Basis, GroupQuery, check_has_fare, reading_peers }
 import /src/access { Analyst }
-import /src/analysis { forecast_of, usual_sales }
+import /src/analysis { UsualCache, forecast_of }
 import /src/comparison
-import /src/flight { Name }
-import /src/forecast { Figures, Strength }
-import /src/state { database }
+import /src/flight { Flight, Name }
+import /src/forecast { Figures, Forecast, Strength }
+import /src/state { State, database }
 
 pub fn add_routes(edit router: http.Router<Text>) {
   router.with(reading_peers, group => {
@@ -40,9 +40,7 @@ fn show_forecast(
   now = Clock.now()
   database.read(request, state => {
     flight = error.found(state.ledger.flights.get(id))
-    chosen = comparison.choose(state, id, flight, query.group, now, among: :departed)
-    usuals = usual_sales(state.ledger, flight.fares, chosen, now)
-    built = forecast_of(state.ledger, id, flight, usuals, now)
+    (built, compared_with) = forecast_with_basis(state, id, flight, query.group, now)
     ForecastReport {
       flight: id,
       strength: built.strength,
@@ -50,7 +48,7 @@ fn show_forecast(
       fares: built.fares.map(part => {
         FareForecast { fare: part.fare, total: part.total, unfilled_days: part.unfilled_days }
       }),
-      compared_with: Basis.of(chosen),
+      compared_with,
     }
   })
 }
@@ -74,16 +72,21 @@ fn show_fare_forecast(
   database.read(request, state => {
     flight = error.found(state.ledger.flights.get(id))
     check_has_fare(flight, fare)
-    chosen = comparison.choose(state, id, flight, query.group, now, among: :departed)
-    usuals = usual_sales(state.ledger, flight.fares, chosen, now)
-    built = forecast_of(state.ledger, id, flight, usuals, now)
+    (built, compared_with) = forecast_with_basis(state, id, flight, query.group, now)
     wanted =
       built.fares.first_where(part => part.fare == fare) else panic("the flight sells this fare")
-    FareForecastReport {
-      flight: id,
-      strength: built.strength,
-      curve: Flat(wanted),
-      compared_with: Basis.of(chosen),
-    }
+    FareForecastReport { flight: id, strength: built.strength, curve: Flat(wanted), compared_with }
   })
+}
+
+fn forecast_with_basis(
+  state: State,
+  id: Str,
+  flight: Flight,
+  wanted_group: Text?,
+  now: Moment,
+) -> (Forecast, Basis) {
+  chosen = comparison.choose(state, id, flight, wanted_group, now, among: :departed)
+  var cache = UsualCache()
+  (forecast_of(state.ledger, id, flight, chosen, edit cache, now), Basis.of(chosen))
 }

@@ -7,14 +7,12 @@ import server/verbs { Verbs }
 import ./query_names { OnlyNamesOf }
 import ./reports { reading_peers }
 import /src/access { Analyst }
-import /src/analysis { forecast_of, pace_of, usual_sales }
+import /src/analysis { UsualCache, forecast_of, pace_of }
 import /src/comparison
 import /src/flight { Flight, Name }
 import /src/forecast { Figures, Strength }
-import /src/group { FlightCount }
 import /src/pace { Pace }
 import /src/state { State, database }
-import /src/usual { Usual }
 
 pub fn add_routes(edit router: http.Router<Text>) {
   router.with(reading_peers, group => {
@@ -91,17 +89,10 @@ fn list_forecasts(
   now = Clock.now()
   database.read(request, state => {
     page = flights_on_sale(state, query.group, query.from, query.limit, now)
-
-    // Reading peers takes most of the time, and a group's flights on sale usually have the same
-    // ones.
-    var known = Map<(List<Text>, Text, FlightCount), List<Usual>>()
-    var lines = List<ForecastLine>()
+    var lines = List<ForecastLine>(), cache = UsualCache()
     for (id, flight) in page.items {
       chosen = comparison.choose(state, id, flight, query.group, now, among: :departed)
-      key = (chosen.peers.map(peer => peer.0), flight.fares.join(" "), chosen.group.min_flights)
-      usuals =
-        known.get_or_insert_by(key, () => usual_sales(state.ledger, flight.fares, chosen, now))
-      built = forecast_of(state.ledger, id, flight, usuals, now)
+      built = forecast_of(state.ledger, id, flight, chosen, edit cache, now)
       lines.push(ForecastLine {
         flight: id,
         departs_at: flight.schedule.departs_at,
