@@ -79,6 +79,8 @@ pub fn against(
   wanted_group: Text?,
   named_id: Str,
 ) -> Comparison {
+  proved require named_id != id
+
   // **No third flight.** Its one peer is the named flight, unless that's called off.
   claim if succeeds {
     named_id != id
@@ -91,10 +93,6 @@ pub fn against(
 
   calendar = Calendar.of(state, flight)
   (group_name, group) = group_for(state, flight, wanted_group, calendar)
-  if named_id.is_empty() or named_id == id {
-    fail error.with_field(error.bad_request("must be another flight's id"), "against")
-  }
-
   named = state.ledger.flights.get(named_id)
     else fail error.not_found("there's no such flight to compare with")
   Comparison {
@@ -104,6 +102,11 @@ pub fn against(
     // A called-off flight affects no comparison, even if it's asked for.
     peers: if named.called_off { [] } else { [(named_id, named)] },
   }
+}
+
+// Fails as a comparison would, if there's no such group or the flight isn't in it.
+pub fn check_group(state: State, flight: Flight, wanted_group: Text?) {
+  _ = group_for(state, flight, wanted_group, Calendar.of(state, flight))
 }
 
 // The group that a flight uses, and its name if it's a manager's.

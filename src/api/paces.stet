@@ -65,7 +65,13 @@ fn pace_report(state: State, id: Str, query: FlightPaceQuery, now: Moment) -> Pa
   flight = error.found(state.ledger.flights.get(id))
   chosen = match query.against {
     none => comparison.choose(state, id, flight, query.group, now)
-    some(named_id) => comparison.against(state, id, flight, query.group, named_id else "")
+    some(some(named_id)) if named_id != id =>
+      comparison.against(state, id, flight, query.group, named_id)
+    some(_) => {
+      // It's empty, or the flight itself. An error for the group comes first.
+      comparison.check_group(state, flight, query.group)
+      fail error.with_field(error.bad_request("must be another flight's id"), "against")
+    }
   }
 
   judged = pace_of(state.ledger, id, flight, chosen, now)
