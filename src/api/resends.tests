@@ -31,6 +31,8 @@ test "a flight can't be brought forward to over 48 hours before one of its booki
       expect as_analyst().get("/flights/b").body == at_first and forecast_total(:c) == "100"
     }
 
+    expect put_flight("b", b_earlier_by(72h)).text_at("message")
+      == "a passenger was added more than 48 hours after the new departure"
     expect resend_b(b_earlier_by(60h)) == "200"
   })
 }
