@@ -3,7 +3,8 @@
 import ./availability
 import ./comparison { Comparison }
 import ./curve
-import ./demand { FareSales }
+import ./demand
+import ./fare_sales { FareSales }
 import ./flight { Flight, Name }
 import ./forecast { Forecast }
 import ./group { FlightCount }

@@ -3,15 +3,12 @@
 import format { Flat }
 import json { Json }
 import ./availability { Closure, are_apart, closed_micros, time_closed, was_closed_on }
+import ./bookings { Bookings, is_remainder, is_rounded, whole_bookings }
 import ./curve { added_by, are_within_sales }
+import ./fare_sales { FareSales, added_on, booked_while_closed, sold_while_open, stayed_open }
 import ./group { FlightCount }
-import ./schedule { Day, Schedule, cutoff, day_at, has_reached, is_by, is_on, micros_per_day }
-import ./seat { Hold }
-
-// One fare on one flight.
-pub data FareSales { schedule: Schedule, holds: List<Hold>, closures: List<Closure> }
-
-pub type Bookings = Decimal(3)
+import ./schedule { Day, day_at, has_reached, is_by, micros_per_day }
+import ./seat
 
 pub type Demand {
   pub readonly recorded: Int,
@@ -27,7 +24,7 @@ pub Demand is Json
 fn Demand.new(recorded: Int, unseen: Bookings) -> Demand {
   proved require unseen >= 0
 
-  Demand { recorded, unseen, estimated: Bookings.units(recorded * 1000) + unseen }
+  Demand { recorded, unseen, estimated: whole_bookings(recorded) + unseen }
 }
 
 fn Demand.plus(self, other: Demand) -> Demand {
@@ -133,7 +130,7 @@ fn estimate(
   }
 
   unseen: Bookings = if status is :filled {
-    seen = Bookings.units(1000 * fare.bookings_while_closed(day))
+    seen = whole_bookings(fare.bookings_while_closed(day))
     max(share_of_average(sold, open_flights, closed) - seen, 0)
   } else {
     0
@@ -146,30 +143,6 @@ fn estimate(
     open_flights,
     on_day: Demand(fare.additions(day), unseen),
   }
-}
-
-pub fn FareSales.additions(self, day: Day) -> Size {
-  claim result == added_on(self, day)
-
-  @holds.count(hold => @schedule.day_of(hold.added.at) == day)
-}
-
-// A passenger who was moved here says nothing about how many wanted this fare on this day.
-pub fn FareSales.bookings(self, day: Day) -> Size {
-  claim result == booked_on(self, day)
-
-  @holds.count(hold => not hold.added.is_change and @schedule.day_of(hold.added.at) == day)
-}
-
-// A closure's ends are left out, since the sale that closes a fare often has the closure's time.
-pub fn FareSales.bookings_while_closed(self, day: Day) -> Size {
-  claim result == booked_while_closed(self, day)
-
-  @holds.count(hold => {
-    not hold.added.is_change
-      and @schedule.day_of(hold.added.at) == day
-      and @closures.any(closure => closure.from < hold.added.at < closure.until)
-  })
 }
 
 // Returns what was sold by the peers whose fare was open all that day, and how many those are. A
@@ -255,52 +228,7 @@ spec fn is_estimate(
     and (is_exact or not are_apart(fare.closures))
 }
 
-// `whole` is the whole number nearest to this fraction, or the higher of two that are as near.
-pub spec fn is_rounded(whole: Int, numerator: Int, denominator: Int) -> Bool {
-  (2 * whole - 1) * denominator <= 2 * numerator < (2 * whole + 1) * denominator
-}
-
-// `left` is what remains of this rounded fraction once `taken` is taken off, or zero if nothing
-// does.
-pub spec fn is_remainder(left: Int, taken: Int, numerator: Int, denominator: Int) -> Bool {
-  if left == 0 {
-    2 * numerator < (2 * taken + 1) * denominator
-  } else {
-    left > 0 and is_rounded(left + taken, numerator, denominator)
-  }
-}
-
 spec fn is_sum(sum: Demand, points: [Point]) -> Bool {
   sum.recorded == points.sum(point => point.day.value.on_day.recorded)
     and sum.unseen.units == points.sum(point => point.day.value.on_day.unseen.units)
-}
-
-pub spec fn added_on(fare: FareSales, day: Int) -> Int {
-  end = cutoff(fare.schedule, day)
-  start = cutoff(fare.schedule, day + 1)
-  fare.holds.count(
-    hold => start < hold.added.at.micros() and (day == 0 or hold.added.at.micros() <= end)
-  )
-}
-
-pub spec fn booked_on(fare: FareSales, day: Int) -> Int {
-  fare.holds.count(hold => not hold.added.is_change and is_on(fare.schedule, day, hold.added.at))
-}
-
-pub spec fn booked_while_closed(fare: FareSales, day: Int) -> Int {
-  fare.holds.count(hold => {
-    not hold.added.is_change
-      and is_on(fare.schedule, day, hold.added.at)
-      and fare.closures.any(closure => closure.from < hold.added.at < closure.until)
-  })
-}
-
-pub spec fn stayed_open(fare: FareSales, day: Int, now: Moment) -> Bool {
-  has_reached(fare.schedule, day + 1, now)
-    and has_reached(fare.schedule, day, now)
-    and not was_closed_on(fare.closures, fare.schedule, day)
-}
-
-pub spec fn sold_while_open(peers: [FareSales], day: Int, now: Moment) -> Int {
-  peers.sum(peer => if stayed_open(peer, day, now) { booked_on(peer, day) } else { 0 })
 }

@@ -4,13 +4,11 @@ import json { Json }
 import ./availability {
   are_apart, are_past, closed_micros, closed_time_has_passed, time_closed, was_closed_on,
 }
+import ./bookings { Bookings, is_remainder, is_rounded, whole_bookings }
 import ./curve { added_by, are_within_sales }
-import ./demand {
-  Bookings, FareSales, added_on, booked_on, booked_while_closed, is_remainder, is_rounded,
-  stayed_open,
-}
+import ./fare_sales { FareSales, added_on, booked_on, booked_while_closed, open_days, stayed_open }
 import ./schedule { Day, Schedule, cutoff, day_at, micros_per_day }
-import ./usual { Usual, open_days }
+import ./usual { Usual }
 
 // One fare on the flight, and what its peers usually sell in it.
 pub data Fare { name: Text, sales: FareSales, usual: Usual }
@@ -32,12 +30,7 @@ pub Figures is Json
 fn Figures.new(recorded: Int, unseen: Bookings, to_come: Bookings) -> Figures {
   proved require unseen >= 0 and to_come >= 0
 
-  Figures {
-    recorded,
-    unseen,
-    to_come,
-    forecast: Bookings.units(1000 * recorded) + unseen + to_come,
-  }
+  Figures { recorded, unseen, to_come, forecast: whole_bookings(recorded) + unseen + to_come }
 }
 
 fn Figures.plus(self, other: Figures) -> Figures {
@@ -87,9 +80,9 @@ fn strength_of(fares: [Fare], now: Moment) -> Strength {
   for done, fare in fares {
     invariant sold >= 20 and usually_sold >= 20
     invariant sold.units
-      == 20_000 + 1000 * fares[..done].sum(earlier => sold_freely(earlier, 731, now))
+      == 20_000 + 1000 * fares[..done].sum(earlier => sold_freely(earlier, possible_days, now))
     invariant usually_sold.units
-      == 20_000 + fares[..done].sum(earlier => usual_while_free(earlier, 731, now))
+      == 20_000 + fares[..done].sum(earlier => usual_while_free(earlier, possible_days, now))
 
     spec (sold_before, usual_before) = (sold.units, usually_sold.units)
     for day, is_open in open_days(fare.sales, now) {
@@ -97,7 +90,7 @@ fn strength_of(fares: [Fare], now: Moment) -> Strength {
       invariant usually_sold.units == usual_before + usual_while_free(fare, day, now)
 
       if is_open and fare.usual.on(day) is some(usual) {
-        sold += Bookings.units(1000 * fare.sales.bookings(day))
+        sold += whole_bookings(fare.sales.bookings(day))
         usually_sold += usual
       }
     }
@@ -161,7 +154,7 @@ fn forecast_day(
   usual = fare.usual.on(day) else return (Figures(recorded, 0, 0), closed > 0 or to_come > 0)
 
   proof shares_fit(usual.units * strength.units, closed, to_come, time_on_sale(sales.schedule, day))
-  seen = Bookings.units(1000 * sales.bookings_while_closed(day))
+  seen = whole_bookings(sales.bookings_while_closed(day))
   unseen = max(demand_during(closed, usual, strength) - seen, 0)
   (Figures(recorded, unseen, demand_during(to_come, usual, strength)), false)
 }
@@ -172,6 +165,7 @@ fn demand_during(micros: Int, usual: Bookings, strength: Strength) -> Bookings {
   claim result >= 0
     and is_rounded(result.units, usual.units * strength.units * micros, 1000 * 86_400_000_000)
 
+  // Both factors are in thousandths, so their product is in millionths.
   units = (usual.units * strength.units).mul_div(micros, 1000 * micros_per_day, :half_up)
   Bookings.units(units else panic("a share of a day's demand fits"))
 }
@@ -180,16 +174,20 @@ spec fn has_sound_closures(sales: FareSales, now: Moment) -> Bool {
   are_apart(sales.closures) and are_past(sales.closures, sales.schedule, now)
 }
 
+// A flight is on sale for at most 730 days, so its days are among the 731 from day 0 to day 730.
+// Claims use this and not `day_count`, so that a mistake in that makes a proof fail.
+const possible_days = 731
+
 // **Only free days.** A fare's day counts on both sides of a strength or on neither, and never if
 // the fare was closed for any of it.
 spec fn is_strength(strength: Strength, fares: [Fare], now: Moment) -> Bool {
-  sold = fares.sum(fare => sold_freely(fare, 731, now))
-  usual = fares.sum(fare => usual_while_free(fare, 731, now))
+  sold = fares.sum(fare => sold_freely(fare, possible_days, now))
+  usual = fares.sum(fare => usual_while_free(fare, possible_days, now))
   is_rounded(strength.units, 1_000_000 * (sold + 20), usual + 20_000)
 }
 
-spec fn sold_freely(fare: Fare, day_count: Int, now: Moment) -> Int {
-  range_list(0, day_count).sum(day => {
+spec fn sold_freely(fare: Fare, until_day: Int, now: Moment) -> Int {
+  range_list(0, until_day).sum(day => {
     if stayed_open(fare.sales, day, now) and usual_units(fare, day) is not none {
       booked_on(fare.sales, day)
     } else {
@@ -199,8 +197,8 @@ spec fn sold_freely(fare: Fare, day_count: Int, now: Moment) -> Int {
 }
 
 // In thousandths.
-spec fn usual_while_free(fare: Fare, day_count: Int, now: Moment) -> Int {
-  range_list(0, day_count).sum(day => {
+spec fn usual_while_free(fare: Fare, until_day: Int, now: Moment) -> Int {
+  range_list(0, until_day).sum(day => {
     if stayed_open(fare.sales, day, now) and usual_units(fare, day) is some(usual) {
       usual
     } else {
@@ -210,7 +208,7 @@ spec fn usual_while_free(fare: Fare, day_count: Int, now: Moment) -> Int {
 }
 
 spec fn usual_units(fare: Fare, day: Int) -> Int? {
-  if 0 <= day <= 730 and fare.usual.on(day) is some(usual) { usual.units } else { none }
+  if 0 <= day < possible_days and fare.usual.on(day) is some(usual) { usual.units } else { none }
 }
 
 spec fn is_curve(
@@ -224,7 +222,7 @@ spec fn is_curve(
   first_day = day_at(schedule, schedule.on_sale_at)
 
   // **No day missing.** The days count down by one from the first day of sale to day 0.
-  has_every_day = shown.days.size == first_day + 1 and every index, point in shown.days {
+  has_possible_days = shown.days.size == first_day + 1 and every index, point in shown.days {
     point.days_before == first_day - index
       and point.usual == fare.usual.on(point.days_before)
       and is_day(point.on_day, fare, point.days_before, strength, is_called_off, now)
@@ -237,7 +235,7 @@ spec fn is_curve(
     and shown.unfilled_days
       == shown.days.count(point => lacks_usual(fare, point.days_before, is_called_off, now))
 
-  shown.fare == fare.name and has_every_day and adds_up
+  shown.fare == fare.name and has_possible_days and adds_up
 }
 
 spec fn is_day(

@@ -14,6 +14,9 @@ pub const micros_per_day = 86_400_000_000
 // Day n is the 24 hours that end exactly n days before departure, so day 0 is the last.
 pub type Day = Int where 0 <= it <= max_days_on_sale
 
+// The size of a list that has an item for every day.
+pub const day_count = max_days_on_sale + 1
+
 // What's reported after departure, such as a no-show's cancellation, counts on day 0. So day 0 has
 // the flight's final figures.
 pub fn Schedule.day_of(self, at: Moment) -> Int {

@@ -1,12 +1,11 @@
 // What a flight's peers usually sell in one fare, on each day before departure. It counts their
 // sales as demand.stet does for one closed day. But a forecast needs every day, so this goes
 // through each peer's bookings and closures just once.
-import ./availability { are_apart, was_closed_on }
-import ./demand { Bookings, FareSales, booked_on, is_rounded, sold_while_open, stayed_open }
+import ./availability { are_apart }
+import ./bookings { Bookings, is_rounded }
+import ./fare_sales { FareSales, booked_on, open_days, sold_while_open, stayed_open }
 import ./group { FlightCount }
-import ./schedule { Day, has_reached, max_days_on_sale }
-
-const day_count = max_days_on_sale + 1
+import ./schedule { Day, day_count }
 
 pub type Usual { days: List<Bookings?> } where days.size == day_count
   claim every day in @days { not (day is some(sales) and sales < 0) }
@@ -44,31 +43,6 @@ pub fn Usual.of(peers: [FareSales], min_flights: FlightCount, now: Moment) -> Us
 
 // It's none if too few of the peers stayed open on this day.
 pub fn Usual.on(self, day: Day) -> Bookings? { @days[day] }
-
-// For each day, whether it's over, and the flight was on sale with this fare open for all of it.
-pub fn open_days(fare: FareSales, now: Moment) -> List<Bool> {
-  proved require are_apart(fare.closures)
-  claim result.size == day_count
-  claim every day, is_open in result { is_open == stayed_open(fare, day, now) }
-
-  schedule = fare.schedule
-  var is_open = List.filled(day_count, false)
-  for day in schedule.days_left(now)..schedule.first_day() { is_open[day] = true }
-
-  for done, closure in fare.closures {
-    invariant every day in 0..day_count {
-      is_open[day]
-        == (has_reached(schedule, day + 1, now)
-          and has_reached(schedule, day, now)
-          and not was_closed_on(fare.closures[..done], schedule, day))
-    }
-
-    end = min(schedule.days_left(closure.from), day_count)
-    for day in schedule.day_of(closure.until)..end { is_open[day] = false }
-  }
-
-  is_open
-}
 
 fn count_flight(edit flights: [Int], is_open: [Bool]) {
   require flights.size == is_open.size

@@ -1,4 +1,4 @@
-import ./demand { fare, open_peers }
+import ./fare_sales { fare, open_peers }
 import ./samples { departure }
 import ./seat { Movement }
 
