@@ -126,9 +126,6 @@ fn usual_sales(ledger: Ledger, fares: [Name], chosen: Comparison, now: Moment) -
 
 // The sales of each of a flight's peers, by fare.
 type PeerSales { peers: List<Map<Text, FareSales>> }
-  claim every peer in @peers {
-    every _, sold in peer { availability.are_apart(sold.closures) }
-  }
 
 fn PeerSales.of(ledger: Ledger, chosen: Comparison, now: Moment) -> PeerSales {
   PeerSales { peers: chosen.peers.map(((id, peer)) => sales_by_fare(ledger, id, peer, now)) }

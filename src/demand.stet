@@ -7,6 +7,7 @@ import ./bookings { Bookings, is_remainder, is_rounded, whole_bookings }
 import ./curve { added_by, are_within_sales }
 import ./fare_sales { FareSales, added_on, booked_while_closed, sold_while_open, stayed_open }
 import ./group { FlightCount }
+import ./open_sales { OpenSales }
 import ./schedule { Day, day_at, has_reached, is_by, micros_per_day }
 import ./seat
 
@@ -91,6 +92,7 @@ pub fn build(
   // **No demand from nowhere.** A fare that never closed, or has no peers, is given none.
   claim if fare.closures.is_empty() or peers.is_empty() { result.total.unseen == 0 }
 
+  open = OpenSales.of(peers, now)
   var days = List<Point>(), to_date = Demand(0, 0)
   for done, days_before in fare.schedule.days_begun(seat.reported_until(fare.holds, now)) {
     invariant days.size == done and is_sum(to_date, days)
@@ -99,7 +101,7 @@ pub fn build(
       to_date.recorded == added_by(fare.holds, fare.schedule, fare.schedule.first_day() + 1 - done)
     }
 
-    day = estimate(fare, peers, days_before, min_flights, now)
+    day = estimate(fare, open, days_before, min_flights)
     to_date = to_date.plus(day.on_day)
     days.push(Point { day: Flat(day), to_date })
   }
@@ -108,20 +110,14 @@ pub fn build(
   Curve { fare: name, total: to_date, unfilled_days, closures: fare.closures, days }
 }
 
-fn estimate(
-  fare: FareSales,
-  peers: [FareSales],
-  day: Day,
-  min_flights: FlightCount,
-  now: Moment,
-) -> DayDemand {
-  claim result.days_before == day and is_estimate(result, fare, peers, min_flights, now)
+fn estimate(fare: FareSales, open: OpenSales, day: Day, min_flights: FlightCount) -> DayDemand {
+  claim result.days_before == day and is_estimate(result, fare, open.peers, min_flights, open.now)
 
   closed = closed_micros(fare.closures, fare.schedule, day)
-  (sold, open_flights) = total_open_peers(peers, day, now)
+  (sold, open_flights) = (open.sold[day], open.flights[day])
   status: Status = if closed == 0 {
     :open
-  } else if not fare.schedule.has_completed(day, now) {
+  } else if not fare.schedule.has_completed(day, open.now) {
     :pending
   } else if open_flights < min_flights {
     :unfilled
@@ -143,24 +139,6 @@ fn estimate(
     open_flights,
     on_day: Demand(fare.additions(day), unseen),
   }
-}
-
-// Returns what was sold by the peers whose fare was open all that day, and how many those are. A
-// peer that went on sale during the day is left out, since it would lower the average.
-fn total_open_peers(peers: [FareSales], day: Day, now: Moment) -> (Size, Size) {
-  claim result.0 == sold_while_open(peers, day, now)
-  claim result.1 == peers.count(peer => stayed_open(peer, day, now))
-
-  var sold = 0, count = 0
-  for peer in peers {
-    is_whole_day = day < peer.schedule.first_day() and peer.schedule.has_completed(day, now)
-    if is_whole_day and closed_micros(peer.closures, peer.schedule, day) == 0 {
-      sold += peer.bookings(day)
-      count += 1
-    }
-  }
-
-  (sold, count)
 }
 
 // What the average flight sold in the closed part of a day, if its sales were spread evenly.

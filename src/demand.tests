@@ -2,12 +2,22 @@ import ./fare_sales { fare, open_peers }
 import ./samples { departure }
 import ./seat { Movement }
 
+fn estimate_from(
+  sales: FareSales,
+  peers: [FareSales],
+  day: Day,
+  min_flights: FlightCount,
+  now: Moment,
+) -> DayDemand {
+  estimate(sales, OpenSales.of(peers, now), day, min_flights)
+}
+
 test "a closed day gets its open peers' average, and part of a day gets that part" {
-  all_day = estimate(fare(0, closed: [(100, 0)]), open_peers(), 2, 1, departure)
+  all_day = estimate_from(fare(0, closed: [(100, 0)]), open_peers(), 2, 1, departure)
   expect all_day.on_day == Demand(0, 2.5)
 
   six_hours = fare(0, sold: [70], closed: [(64, 60), (50, 0)])
-  expect estimate(six_hours, open_peers(), 2, 1, departure) == DayDemand {
+  expect estimate_from(six_hours, open_peers(), 2, 1, departure) == DayDemand {
     days_before: 2,
     status: :filled,
     closed_seconds: 21_600,
@@ -17,7 +27,7 @@ test "a closed day gets its open peers' average, and part of a day gets that par
 }
 
 test "an open day gets nothing, however much its peers sold" {
-  day = estimate(fare(0, closed: [(100, 72), (48, 0)]), open_peers(), 2, 1, departure)
+  day = estimate_from(fare(0, closed: [(100, 72), (48, 0)]), open_peers(), 2, 1, departure)
   expect day.status == :open and day.on_day == Demand(0, 0)
 }
 
@@ -25,31 +35,32 @@ test "a peer isn't used if it closed, hasn't finished the day, or went on sale d
   var late_start = fare(0, sold: [50])
   late_start.schedule.on_sale_at = departure - 71h
   peers = [fare(-1, sold: [70], closed: [(50, 49)]), fare(1), late_start]
-  day = estimate(fare(0, closed: [(100, 0)]), peers, 2, 1, departure)
+  day = estimate_from(fare(0, closed: [(100, 0)]), peers, 2, 1, departure)
   expect day.status == :unfilled and day.open_flights == 0
 }
 
 test "a closed day isn't filled before it's over, or from too few flights" {
   closed = fare(0, sold: [71], closed: [(70, 0)])
-  expect estimate(closed, open_peers(), 2, 1, departure - 49h).status == :pending
-  expect estimate(closed, open_peers(), 2, 3, departure).status == :unfilled
-  expect estimate(closed, open_peers(), 2, 3, departure).on_day.estimated == 1
+  expect estimate_from(closed, open_peers(), 2, 1, departure - 49h).status == :pending
+  expect estimate_from(closed, open_peers(), 2, 3, departure).status == :unfilled
+  expect estimate_from(closed, open_peers(), 2, 3, departure).on_day.estimated == 1
 }
 
 test "a booking inside a closure is taken off even if it's canceled, but a flight change isn't" {
   var closed = fare(0, sold: [60, 60], closed: [(100, 0)])
   closed.holds[0].removed = Movement { at: departure - 59h }
   closed.holds[1].added.is_change = true
-  expect estimate(closed, open_peers(), 2, 1, departure).on_day == Demand(2, 1.5)
+  expect estimate_from(closed, open_peers(), 2, 1, departure).on_day == Demand(2, 1.5)
 }
 
 test "sales at the end of a day inside a closure are taken off that day, and no other" {
   closed = fare(0, sold: [48, 48, 48, 48], closed: [(100, 0)])
-  unseen = [3, 2, 1].map(day => estimate(closed, open_peers(), day, 1, departure).on_day.unseen)
+  unseen =
+    [3, 2, 1].map(day => estimate_from(closed, open_peers(), day, 1, departure).on_day.unseen)
   expect unseen == [0.5, 0, 0.5]
 }
 
 test "a booking at or after departure is inside no closure" {
   closed = fare(0, sold: [0, -1], closed: [(100, 0)])
-  expect estimate(closed, open_peers(), 0, 1, departure + 5h).on_day == Demand(2, 0.5)
+  expect estimate_from(closed, open_peers(), 0, 1, departure + 5h).on_day == Demand(2, 0.5)
 }

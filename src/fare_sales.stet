@@ -1,6 +1,6 @@
 // What one fare on one flight sold, and when it was open. Demand and forecasts both start from
 // this.
-import ./availability { Closure, are_apart, was_closed_on }
+import ./availability { Closure, was_closed_on }
 import ./schedule { Day, Schedule, cutoff, day_count, has_reached, is_on }
 import ./seat { Hold }
 
@@ -12,11 +12,16 @@ pub fn FareSales.additions(self, day: Day) -> Size {
   @holds.count(hold => @schedule.day_of(hold.added.at) == day)
 }
 
-// A passenger who was moved here says nothing about how many wanted this fare on this day.
+// The day on which a hold counts as a sale. It's none for a passenger who was moved here, since
+// they say nothing about how many wanted this fare on that day.
+pub fn FareSales.day_sold(self, hold: Hold) -> Int? {
+  if hold.added.is_change { none } else { @schedule.day_of(hold.added.at) }
+}
+
 pub fn FareSales.bookings(self, day: Day) -> Size {
   claim result == booked_on(self, day)
 
-  @holds.count(hold => not hold.added.is_change and @schedule.day_of(hold.added.at) == day)
+  @holds.count(hold => @day_sold(hold) == day)
 }
 
 // A closure's ends are left out, since the sale that closes a fare often has the closure's time.
@@ -24,31 +29,31 @@ pub fn FareSales.bookings_while_closed(self, day: Day) -> Size {
   claim result == booked_while_closed(self, day)
 
   @holds.count(hold => {
-    not hold.added.is_change
-      and @schedule.day_of(hold.added.at) == day
+    @day_sold(hold) == day
       and @closures.any(closure => closure.from < hold.added.at < closure.until)
   })
 }
 
 // For each day, whether it's over, and the flight was on sale with this fare open for all of it.
+// The list stops short of the first day of sale, since part of a day would lower an average.
 pub fn open_days(fare: FareSales, now: Moment) -> List<Bool> {
-  proved require are_apart(fare.closures)
-  claim result.size == day_count
-  claim every day, is_open in result { is_open == stayed_open(fare, day, now) }
+  claim result.size <= day_count
+  claim every day in 0..day_count { (result.get(day) == true) == stayed_open(fare, day, now) }
 
   schedule = fare.schedule
-  var is_open = List.filled(day_count, false)
-  for day in schedule.days_left(now)..schedule.first_day() { is_open[day] = true }
+  var is_open = List.filled(schedule.first_day(), false)
+  for day in schedule.days_left(now)..is_open.size { is_open[day] = true }
 
   for done, closure in fare.closures {
-    invariant every day in 0..day_count {
+    invariant every day in 0..is_open.size {
       is_open[day]
         == (has_reached(schedule, day + 1, now)
           and has_reached(schedule, day, now)
           and not was_closed_on(fare.closures[..done], schedule, day))
     }
 
-    end = min(schedule.days_left(closure.from), day_count)
+    if closure.until <= closure.from { continue }
+    end = min(schedule.days_left(closure.from), is_open.size)
     for day in schedule.day_of(closure.until)..end { is_open[day] = false }
   }
 

@@ -7,7 +7,7 @@ import ./availability {
 import ./bookings { Bookings, is_remainder, is_rounded, whole_bookings }
 import ./curve { added_by, are_within_sales }
 import ./fare_sales { FareSales, added_on, booked_on, booked_while_closed, open_days, stayed_open }
-import ./schedule { Day, Schedule, cutoff, day_at, micros_per_day }
+import ./schedule { Day, Schedule, cutoff, day_at, day_count, micros_per_day }
 import ./usual { Usual }
 
 // One fare on the flight, and what its peers usually sell in it.
@@ -73,7 +73,6 @@ const steadying_sales: Bookings = 20
 
 // The flight's sales over its usual sales, in all its fares, on the days when it could sell freely.
 fn strength_of(fares: [Fare], now: Moment) -> Strength {
-  proved require every fare in fares { are_apart(fare.sales.closures) }
   claim result >= 0 and is_strength(result, fares, now)
 
   var sold = steadying_sales, usually_sold = steadying_sales
@@ -85,11 +84,12 @@ fn strength_of(fares: [Fare], now: Moment) -> Strength {
       == 20_000 + fares[..done].sum(earlier => usual_while_free(earlier, possible_days, now))
 
     spec (sold_before, usual_before) = (sold.units, usually_sold.units)
-    for day, is_open in open_days(fare.sales, now) {
+    is_open = open_days(fare.sales, now)
+    for day in 0..day_count {
       invariant sold.units == sold_before + 1000 * sold_freely(fare, day, now)
       invariant usually_sold.units == usual_before + usual_while_free(fare, day, now)
 
-      if is_open and fare.usual.on(day) is some(usual) {
+      if is_open.get(day) == true and fare.usual.on(day) is some(usual) {
         sold += whole_bookings(fare.sales.bookings(day))
         usually_sold += usual
       }
