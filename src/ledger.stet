@@ -25,8 +25,7 @@ pub type Ledger {
   // Whether a fare was open from a moment on, by flight, fare and moment.
   pub readonly fare_changes: store.Table<(Text, Text, Moment), Bool, store.OnDisk> = store.Table(),
   pub readonly events: store.Table<Text, Event, store.OnDisk> = store.Table(),
-  // A copy of each flight that has had a passenger, so that a search for peers needn't read a
-  // timetable that goes back further than the bookings. Each start fills it again from the seats.
+  // A copy of each flight that has had a passenger, which ledger/booked_flights.stet keeps.
   pub readonly booked_flights: store.Table<Text, Flight, store.Unsaved, FlightIndexes> =
     store.Table(),
 }

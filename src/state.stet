@@ -22,12 +22,12 @@ pub const database = saved_state.Database<State>.new()
 
 // `booked_flights` isn't saved, so this has to run at each start. It goes in batches, since one
 // large change would take several times the memory.
-pub fn list_booked_flights() {
+pub fn restore_booked_flights() {
   ids = database.state().ledger.flights.all().keys()
   for batch in ids.chunks(1000) {
     database.change(rules.no_caller(), (state, tx) => {
       tx.allow_when_full()
-      for id in batch { state.ledger.list_if_booked(id) }
+      for id in batch { state.ledger.restore_if_booked(id) }
     })
   }
 }
@@ -64,7 +64,9 @@ pub State is saved_state.Stored {
       proved require after.ledger.keeps_history(before.ledger)
       proved require after.ledger.keeps_additions_in_time(before.ledger)
       proved require if before.ledger.is_valid() and fares_stay { after.ledger.is_valid() }
-      proved require if before.ledger.has_fresh_copies() { after.ledger.has_fresh_copies() }
+      proved require if before.ledger.tracks_booked_flights() {
+        after.ledger.tracks_booked_flights()
+      }
     }
 
     by_manager = tx.role == access.manager_role

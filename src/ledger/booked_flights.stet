@@ -1,16 +1,29 @@
-// Which flights have had a passenger.
+// The list of flights that have had a passenger, even one who has since left. With it, a search for
+// peers needn't read a timetable that goes back further than the bookings. Only this file uses it.
 part of ledger
 
 // The flights that depart during a span, and have one of a group's routes, weekdays and hours. None
 // of them is called off, or has departed without ever having a passenger.
 pub fn Ledger.departures(self, group: Group, span: Span, now: Moment) -> List<(Text, Flight)> {
-  split = now + 1us
-  departures_in(@booked_flights, group, Span { from: span.from, until: min(span.until, split) })
-    + departures_in(@flights, group, Span { from: max(span.from, split), until: span.until })
+  // A flight that departs just at `now` has departed, and a span stops short of its `until`.
+  just_after_now = now + 1us
+  departed = Span { from: span.from, until: min(span.until, just_after_now) }
+  upcoming = Span { from: max(span.from, just_after_now), until: span.until }
+  departures_in(@booked_flights, group, departed) + departures_in(@flights, group, upcoming)
 }
 
-// Puts a flight back in `booked_flights` after a start, if it belongs there.
-pub fn Ledger.list_if_booked(edit self, id: Str) {
+// Call this when a passenger is added to a flight.
+fn Ledger.mark_booked(edit self, id: Str, flight: Flight) {
+  if not @booked_flights.has(id) { @booked_flights.put(id, flight) }
+}
+
+// Call this when a flight is sent.
+fn Ledger.update_if_booked(edit self, id: Str, flight: Flight) {
+  if @booked_flights.has(id) { @booked_flights.put(id, flight) }
+}
+
+// Call this for each flight after a start, since the list isn't saved.
+pub fn Ledger.restore_if_booked(edit self, id: Str) {
   if @has_had_passenger(id) and @flights.get(id) is some(flight) { @booked_flights.put(id, flight) }
 }
 
@@ -25,14 +38,20 @@ pub fn Ledger.has_had_passenger(self, flight_id: Str) -> Bool {
   false
 }
 
-// `booked_flights` has every flight that has had a passenger, and no copy in it is out of date.
-pub spec fn Ledger.has_fresh_copies(self) -> Bool {
-  (every key: SeatKey {
+pub spec fn Ledger.tracks_booked_flights(self) -> Bool {
+  @lists_every_booked_flight() and @has_fresh_copies()
+}
+
+spec fn Ledger.lists_every_booked_flight(self) -> Bool {
+  every key: SeatKey {
     @history(key).size == 0 or @booked_flights.row(key.0) is not none
-  })
-    and every id: Text {
-      @booked_flights.row(id) is none or @booked_flights.row(id) == @flights.row(id)
-    }
+  }
+}
+
+spec fn Ledger.has_fresh_copies(self) -> Bool {
+  every id: Text {
+    @booked_flights.row(id) is none or @booked_flights.row(id) == @flights.row(id)
+  }
 }
 
 pub spec fn Ledger.has_addition(self, flight_id: Str) -> Bool {

@@ -14,7 +14,7 @@ pub fn Ledger.put_flight(edit self, id: Str, flight: Flight) {
     @flights.row(id) == some(flight) and @flights.differs_only_at(old @flights, id)
   }
 
-  claim if succeeds and (old self).has_fresh_copies() { @has_fresh_copies() }
+  claim if succeeds and (old self).tracks_booked_flights() { @tracks_booked_flights() }
   claim succeeds == (old self).can_put(id, flight)
 
   Schedule { on_sale_at, departs_at } = flight.schedule
@@ -32,7 +32,7 @@ pub fn Ledger.put_flight(edit self, id: Str, flight: Flight) {
   }
 
   @flights.put(id, flight)
-  if @booked_flights.has(id) { @booked_flights.put(id, flight) }
+  @update_if_booked(id, flight)
 }
 
 // Returns false if the event had been recorded already.
@@ -55,7 +55,7 @@ pub fn Ledger.record(edit self, event: Event, now: Moment) -> Bool {
   }
 
   claim identical(@flights, old @flights)
-  claim if succeeds and (old self).has_fresh_copies() { @has_fresh_copies() }
+  claim if succeeds and (old self).tracks_booked_flights() { @tracks_booked_flights() }
   claim every id: Text { id == event.id() or @events.row(id) == (old @events).row(id) }
 
   // **Never turned away.** A new event is accepted just when it fits what's recorded.
@@ -84,7 +84,7 @@ pub fn Ledger.record(edit self, event: Event, now: Moment) -> Bool {
 
 fn Ledger.move(edit self, change: FlightChange) {
   claim succeeds == (old self).can_move(change)
-  claim if succeeds and (old self).has_fresh_copies() { @has_fresh_copies() }
+  claim if succeeds and (old self).tracks_booked_flights() { @tracks_booked_flights() }
   claim if succeeds { is_moved_once(old self, self, change) }
 
   if change.from == change.to { fail Refusal.same_flight }
@@ -103,7 +103,7 @@ fn Ledger.add(
   movement: Movement,
 ) {
   claim succeeds == (old self).can_add(flight_id, booking, passengers, fare, movement.at)
-  claim if succeeds and (old self).has_fresh_copies() { @has_fresh_copies() }
+  claim if succeeds and (old self).tracks_booked_flights() { @tracks_booked_flights() }
   claim if succeeds {
     are_added(old self, self, flight_id, booking, passengers, fare, movement)
   }
@@ -111,7 +111,7 @@ fn Ledger.add(
   flight = @flight_with_fare(flight_id, fare)
   if movement.at < flight.schedule.on_sale_at { fail Refusal.before_sales_open }
 
-  if not @booked_flights.has(flight_id) { @booked_flights.put(flight_id, flight) }
+  @mark_booked(flight_id, flight)
 
   for passenger in passengers {
     key: SeatKey = (flight_id, booking, passenger)
