@@ -45,8 +45,8 @@ pub fn choose(
   }
 
   // **Never flown empty.** A peer that has departed has had a passenger. One that never did is
-  // likely to have been sent without its bookings.
-  claim if succeeds {
+  // likely to have been sent without its bookings. The condition holds of every stored ledger.
+  claim if succeeds and state.ledger.lists_only_booked_flights() {
     every (peer_id, peer) in result.peers { not flew_empty(state, peer_id, peer, now) }
   }
 
@@ -190,8 +190,9 @@ fn nearest(
   is_alike: fn(Text, Flight) -> Bool,
 ) -> List<(Text, Flight)> {
   claim result.size <= group.max_flights
-  claim every (id, other) in result {
-    is_alike(id, other) and not flew_empty(state, id, other, now)
+  claim every (id, other) in result { is_alike(id, other) }
+  claim if state.ledger.lists_only_booked_flights() {
+    every (id, other) in result { not flew_empty(state, id, other, now) }
   }
 
   // Widen the search on all the routes together, so that one with few peers isn't read to its end.
@@ -200,8 +201,9 @@ fn nearest(
   var found = List<(Text, Flight)>(), reach = 0s
   while found.size < group.max_flights
       and times.any(span => span.from < departs_at - reach or departs_at + reach < span.until) {
-    invariant every (found_id, peer) in found {
-      is_alike(found_id, peer) and not flew_empty(state, found_id, peer, now)
+    invariant every (found_id, peer) in found { is_alike(found_id, peer) }
+    invariant if state.ledger.lists_only_booked_flights() {
+      every (found_id, peer) in found { not flew_empty(state, found_id, peer, now) }
     }
 
     wider = max(reach * 2, 24h)
@@ -209,12 +211,7 @@ fn nearest(
     later = Span { from: departs_at + reach, until: departs_at + wider }
     for span in overlap(times, [earlier, later]) {
       for (id, other) in take state.ledger.departures(group, span, now) {
-        if not is_alike(id, other) { continue }
-
-        // The timetable lists no others, but the seats have the last word.
-        if now < other.schedule.departs_at or state.ledger.has_had_passenger(id) {
-          found.push((id, other))
-        }
+        if is_alike(id, other) { found.push((id, other)) }
       }
     }
 

@@ -64,6 +64,10 @@ pub State is saved_state.Stored {
       proved require after.ledger.keeps_history(before.ledger)
       proved require after.ledger.keeps_additions_in_time(before.ledger)
       proved require if before.ledger.is_valid() and fares_stay { after.ledger.is_valid() }
+      proved require if before.ledger.lists_only_booked_flights() {
+        after.ledger.lists_only_booked_flights()
+      }
+
       proved require if before.ledger.tracks_booked_flights() {
         after.ledger.tracks_booked_flights()
       }

@@ -35,6 +35,8 @@ pub fn departures_in(
   group: Group,
   span: Span,
 ) -> List<(Text, Flight)> {
+  claim every (id, _) in result { flights.row(id) is not none }
+
   if span.until <= span.from { return [] }
 
   weekdays = once_each_or_whichever(group.weekdays.map(weekday => Int(weekday)))

@@ -5,11 +5,17 @@ part of ledger
 // The flights that depart during a span, and have one of a group's routes, weekdays and hours. None
 // of them is called off, or has departed without ever having a passenger.
 pub fn Ledger.departures(self, group: Group, span: Span, now: Moment) -> List<(Text, Flight)> {
-  // A flight that departs just at `now` has departed, and a span stops short of its `until`.
-  just_after_now = now + 1us
-  departed = Span { from: span.from, until: min(span.until, just_after_now) }
-  upcoming = Span { from: max(span.from, just_after_now), until: span.until }
-  departures_in(@booked_flights, group, departed) + departures_in(@flights, group, upcoming)
+  claim if @lists_only_booked_flights() {
+    every (id, flight) in result { now < flight.schedule.departs_at or @has_addition(id) }
+  }
+
+  // A flight that departs just at `now` has departed. A span stops short of its `until`, so the
+  // first one has to end a microsecond later to have that flight.
+  through_now = Span { from: span.from, until: min(span.until, now + 1us) }
+  from_now = Span { from: max(span.from, now), until: span.until }
+  var upcoming = departures_in(@flights, group, from_now)
+  upcoming.retain(((_, flight)) => now < flight.schedule.departs_at)
+  departures_in(@booked_flights, group, through_now) + upcoming
 }
 
 // Call this when a passenger is added to a flight.
@@ -24,11 +30,13 @@ fn Ledger.update_if_booked(edit self, id: Str, flight: Flight) {
 
 // Call this for each flight after a start, since the list isn't saved.
 pub fn Ledger.restore_if_booked(edit self, id: Str) {
+  claim if (old self).lists_only_booked_flights() { @lists_only_booked_flights() }
+
   if @has_had_passenger(id) and @flights.get(id) is some(flight) { @booked_flights.put(id, flight) }
 }
 
 // Whether anyone was ever added to the flight, even if they've since left it.
-pub fn Ledger.has_had_passenger(self, flight_id: Str) -> Bool {
+fn Ledger.has_had_passenger(self, flight_id: Str) -> Bool {
   claim result == @has_addition(flight_id)
 
   for row in @seats.all().under(flight_id) {
@@ -38,6 +46,18 @@ pub fn Ledger.has_had_passenger(self, flight_id: Str) -> Bool {
   false
 }
 
+// This always holds. It does at a start, when the list is empty, and `State.rules` has every change
+// keep it.
+pub spec fn Ledger.lists_only_booked_flights(self) -> Bool {
+  every id: Text { @booked_flights.row(id) is none or @has_addition(id) }
+}
+
+pub proof fn empty_list_has_only_booked_flights(ledger: Ledger) {
+  require every id: Text { ledger.booked_flights.row(id) is none }
+  claim ledger.lists_only_booked_flights()
+}
+
+// This holds once a start has restored the list, and every change keeps it.
 pub spec fn Ledger.tracks_booked_flights(self) -> Bool {
   @lists_every_booked_flight() and @has_fresh_copies()
 }

@@ -15,6 +15,7 @@ pub fn Ledger.put_flight(edit self, id: Str, flight: Flight) {
   }
 
   claim if succeeds and (old self).tracks_booked_flights() { @tracks_booked_flights() }
+  claim if succeeds and (old self).lists_only_booked_flights() { @lists_only_booked_flights() }
   claim succeeds == (old self).can_put(id, flight)
 
   Schedule { on_sale_at, departs_at } = flight.schedule
@@ -56,6 +57,7 @@ pub fn Ledger.record(edit self, event: Event, now: Moment) -> Bool {
 
   claim identical(@flights, old @flights)
   claim if succeeds and (old self).tracks_booked_flights() { @tracks_booked_flights() }
+  claim if succeeds and (old self).lists_only_booked_flights() { @lists_only_booked_flights() }
   claim every id: Text { id == event.id() or @events.row(id) == (old @events).row(id) }
 
   // **Never turned away.** A new event is accepted just when it fits what's recorded.
@@ -85,6 +87,7 @@ pub fn Ledger.record(edit self, event: Event, now: Moment) -> Bool {
 fn Ledger.move(edit self, change: FlightChange) {
   claim succeeds == (old self).can_move(change)
   claim if succeeds and (old self).tracks_booked_flights() { @tracks_booked_flights() }
+  claim if succeeds and (old self).lists_only_booked_flights() { @lists_only_booked_flights() }
   claim if succeeds { is_moved_once(old self, self, change) }
 
   if change.from == change.to { fail Refusal.same_flight }
@@ -104,6 +107,7 @@ fn Ledger.add(
 ) {
   claim succeeds == (old self).can_add(flight_id, booking, passengers, fare, movement.at)
   claim if succeeds and (old self).tracks_booked_flights() { @tracks_booked_flights() }
+  claim if succeeds and (old self).lists_only_booked_flights() { @lists_only_booked_flights() }
   claim if succeeds {
     are_added(old self, self, flight_id, booking, passengers, fare, movement)
   }
