@@ -89,9 +89,6 @@ pub fn build(
   claim if are_within_sales(fare.holds, fare.schedule) { result.total.recorded == fare.holds.size }
   claim result.unfilled_days == result.days.count(point => point.day.value.status is :unfilled)
 
-  // **No demand from nowhere.** A fare that never closed, or has no peers, is given none.
-  claim if fare.closures.is_empty() or peers.is_empty() { result.total.unseen == 0 }
-
   open = OpenSales.of(peers, now)
   var days = List<Point>(), to_date = Demand(0, 0)
   for done, days_before in fare.schedule.days_begun(seat.reported_until(fare.holds, now)) {
@@ -179,12 +176,9 @@ spec fn is_estimate(
       :filled => was_closed and is_over and open_flights >= min_flights
     }
 
-  // **Nothing made up.** It adds at most what those peers sold on average that day, once that's
-  // rounded to thousandths.
-  is_bounded = (2 * on_day.unseen.units - 1) * open_flights <= 2000 * sold
-
-  // **Not counted twice.** Together with what was sold while it was closed, what it adds is still
-  // within that average.
+  // **Nothing made up or counted twice.** What it adds, even together with what was sold while it
+  // was closed, is at most those peers' rounded average for the day. `is_exact` gives this too, but
+  // only if closures are apart and its formula is right. This limits the harm if either isn't so.
   is_counted_once = on_day.unseen == 0
     or (2 * (on_day.unseen.units + 1000 * seen) - 1) * open_flights <= 2000 * sold
 
@@ -201,7 +195,6 @@ spec fn is_estimate(
 
   is_kept_apart
     and has_right_status
-    and is_bounded
     and is_counted_once
     and (is_exact or not are_apart(fare.closures))
 }

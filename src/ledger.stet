@@ -41,6 +41,9 @@ pub fn Ledger.first_departure(self) -> Moment? {
 pub fn Ledger.holds_on(self, flight_id: Str) -> List<Hold> {
   // **Read once.** It has each of this flight's holds once, and none of another's.
   claim result == @stored_holds(flight_id)
+
+  // This follows from that, but `stored_holds` is opaque, and `put_flight`'s proof goes seat by
+  // seat.
   claim every key: SeatKey {
     key.0 != flight_id or every hold in @history(key) { result.has(hold) }
   }

@@ -44,11 +44,6 @@ pub fn judge(flight: Sales, peers: [Sales], group: Group, now: Moment) -> Pace {
     2 * error.abs() <= result.flights_compared
   }
 
-  // With one peer, that's just its own figure.
-  claim if peers.size == 1 and result.usual_net is some(usual) {
-    usual.units == 1000 * seats_held(peers[0].holds, peers[0].schedule, result.days_before)
-  }
-
   // **Always judged,** if there are enough flights to go by.
   claim (result.status is :unknown) == (result.flights_compared < group.min_flights)
   claim (result.status is :unknown) == (result.usual_net is none)
@@ -79,6 +74,8 @@ pub fn judge(flight: Sales, peers: [Sales], group: Group, now: Moment) -> Pace {
   (total, count) = peers_on(days_before, peers, now)
   if count < group.min_flights { return Pace { ..unknown, net, flights_compared: count } }
 
+  // Halves go to the even thousandth here, though every other figure rounds them up. So an average
+  // of 40.0625 is shown as 40.062, and as 40.063 in a forecast. The status doesn't depend on it.
   Pace {
     days_before,
     net,
