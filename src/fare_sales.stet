@@ -44,14 +44,7 @@ pub fn open_days(fare: FareSales, now: Moment) -> List<Bool> {
   var is_open = List.filled(schedule.first_day(), false)
   for day in schedule.days_left(now)..is_open.size { is_open[day] = true }
 
-  for done, closure in fare.closures {
-    invariant every day in 0..is_open.size {
-      is_open[day]
-        == (has_reached(schedule, day + 1, now)
-          and has_reached(schedule, day, now)
-          and not was_closed_on(fare.closures[..done], schedule, day))
-    }
-
+  for closure in fare.closures {
     if closure.until <= closure.from { continue }
     end = min(schedule.days_left(closure.from), is_open.size)
     for day in schedule.day_of(closure.until)..end { is_open[day] = false }

@@ -80,6 +80,8 @@ fn strength_of(fares: [Fare], now: Moment) -> Strength {
     invariant sold >= 20 and usually_sold >= 20
     invariant sold.units
       == 20_000 + 1000 * fares[..done].sum(earlier => sold_freely(earlier, possible_days, now))
+
+    // The other side of the ratio covers the same days.
     invariant usually_sold.units
       == 20_000 + fares[..done].sum(earlier => usual_while_free(earlier, possible_days, now))
 
