@@ -33,7 +33,6 @@ These are the ones that neither SPEC.md nor README.md gives.
 - A passenger is known by their booking and their name or number in it.
 
 **Flights**
-- A flight has 1 to 52 fares, and is on sale for at most 730 days.
 - Once a flight is resent, all its figures are counted from the new departure time. So a fare event
   that was dated after departure counts if the flight is put back to it or later.
 - A flight has departed from the very instant of its departure.
