@@ -224,7 +224,7 @@ spec fn is_curve(
   first_day = day_at(schedule, schedule.on_sale_at)
 
   // **No day missing.** The days count down by one from the first day of sale to day 0.
-  has_possible_days = shown.days.size == first_day + 1 and every index, point in shown.days {
+  has_every_day = shown.days.size == first_day + 1 and every index, point in shown.days {
     point.days_before == first_day - index
       and point.usual == fare.usual.on(point.days_before)
       and is_day(point.on_day, fare, point.days_before, strength, is_called_off, now)
@@ -237,7 +237,7 @@ spec fn is_curve(
     and shown.unfilled_days
       == shown.days.count(point => lacks_usual(fare, point.days_before, is_called_off, now))
 
-  shown.fare == fare.name and has_possible_days and adds_up
+  shown.fare == fare.name and has_every_day and adds_up
 }
 
 spec fn is_day(
