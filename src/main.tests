@@ -1,5 +1,6 @@
 // These tests run the real server on a simulated network, disk and clock. Each starts just after
-// 09:00 UTC on Monday 2027-03-01. The tests of each route in api/ share the helpers here.
+// 09:00 UTC on Monday 2027-03-01. The tests in api/ share the helpers here, and those in
+// api/scenes.tests.
 import json
 import server/access_test { Customer }
 import server/request_search
